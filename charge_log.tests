@@ -1,0 +1,24 @@
+// Returns a log whose charges have ids from 0, and these expiries and weights.
+fn log_of(charges: [(Int, Int)]) -> ChargeLog {
+  var log = ChargeLog.new()
+  for id, (expires, weight) in charges { log.add(Charge { id, expires, weight }) }
+  log
+}
+
+test "a charge stops counting at the time that it expires" {
+  log = log_of([(10, 1), (20, 2), (20, 4), (30, 8)])
+  expect [9, 10, 19, 20, 29, 30].map(now => log.held_at(now)) == [15, 14, 14, 8, 8, 0]
+}
+
+test "a log drains as soon as enough has expired, and never in the past" {
+  log = log_of([(10, 1), (20, 2), (20, 4), (30, 8)])
+  expect [15, 14, 13, 8, 7, 0].map(allowed => log.drained_to(allowed, 5)) == [5, 10, 20, 20, 30, 30]
+  expect log.drained_to(8, 25) == 25
+  expect ChargeLog.new().drained_to(0, 5) == 5
+}
+
+test "a charge that's added twice counts once" {
+  var log = log_of([(10, 3)])
+  log.add(Charge { id: 0, expires: 10, weight: 3 })
+  expect log.held_at(0) == 3
+}
