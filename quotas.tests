@@ -1,0 +1,105 @@
+type Scope = account(Text) | everyone
+
+table limit_of(scope: Scope) -> Limit {
+  :account(_) => Limit { capacity: 10, window: 1m }
+  :everyone   => Limit { capacity: 25, window: 24h }
+}
+
+const ann: List<Scope> = [:account("ann"), :everyone]
+const bo: List<Scope> = [:account("bo"), :everyone]
+const last_moment = Moment.checked_from_micros(1 << 59) else panic("it's in a Moment's range")
+
+fn at(since_epoch: Duration) -> Moment { Moment.epoch() + since_epoch }
+
+fn new_keeper() -> Keeper<Scope> { Keeper.new(limit_of) }
+
+// Admits a request that has to fit.
+fn Keeper.spend(edit self, keys: [K], weight: Weight, now: Moment) -> Receipt<K> {
+  :admitted(receipt) = @admit(keys, weight, now) else panic("the request was refused")
+  receipt
+}
+
+test "an admission stops counting exactly one window later" {
+  var keeper = new_keeper()
+  _ = keeper.spend(ann, 10, at(30s))
+  expect keeper.admit(ann, 1, at(60s)) == :retry_at(at(90s))
+  expect keeper.admit(ann, 1, at(90s - 1us)) == :retry_at(at(90s))
+  expect keeper.admit(ann, 10, at(90s)) is :admitted(_)
+}
+
+test "a heavier request waits for more admissions to expire" {
+  var keeper = new_keeper()
+  for (weight, time) in [(2, 0s), (3, 10s), (4, 20s)] { _ = keeper.spend(ann, weight, at(time)) }
+  expect [1, 2, 3, 4, 6, 7, 10].map(weight => keeper.earliest_fit(ann, weight, at(25s)))
+    == [25s, 60s, 60s, 70s, 70s, 80s, 80s].map(time => some(at(time)))
+}
+
+test "the quoted time is that of the slowest limit" {
+  var keeper = new_keeper()
+  _ = keeper.spend(ann, 10, at(0s))
+  _ = keeper.spend(bo, 10, at(1s))
+  expect keeper.admit(ann, 5, at(2s)) == :retry_at(at(1m))
+  expect keeper.admit(ann, 6, at(2s)) == :retry_at(at(24h))
+}
+
+test "a request that one limit refuses isn't charged to the others" {
+  var keeper = new_keeper()
+  _ = keeper.spend(ann, 10, at(0s))
+  expect keeper.admit([:everyone, :account("ann")], 1, at(1s)) is :retry_at(_)
+  expect keeper.remaining(:everyone, at(1s)) == 15
+  expect keeper.remaining(:account("ann"), at(1s)) == 0
+  expect keeper.remaining(:account("bo"), at(1s)) == 10
+}
+
+test "a request that's over any capacity never fits, and doesn't move the clock" {
+  var keeper = new_keeper()
+  expect keeper.admit(ann, 11, at(1000h)) == :never_fits
+  expect keeper.spend(ann, 10, at(0s)).at == at(0s)
+}
+
+test "a time that runs backwards is taken to be the latest one" {
+  var keeper = new_keeper()
+  _ = keeper.spend(ann, 6, at(100s))
+  expect keeper.spend(ann, 4, at(0s)).at == at(100s)
+  expect keeper.admit(ann, 1, at(60s)) == :retry_at(at(160s))
+}
+
+test "a key that's listed twice is charged once" {
+  var keeper = new_keeper()
+  _ = keeper.spend(ann + ann, 6, at(0s))
+  expect keeper.remaining(:account("ann"), at(0s)) == 4
+}
+
+test "a request with no weight or no keys always fits" {
+  var keeper = new_keeper()
+  _ = keeper.spend(ann, 10, at(0s))
+  expect keeper.admit(ann, 0, at(0s)) is :admitted(_)
+  expect keeper.admit([], Int.max_value(), at(0s)) is :admitted(_)
+}
+
+test "limits hold at both ends of time" {
+  var keeper = new_keeper()
+  expect keeper.spend(ann, 10, first_moment).at == first_moment
+  expect keeper.admit(ann, 1, first_moment) == :retry_at(first_moment + 1m)
+
+  _ = keeper.spend(ann, 10, last_moment - 1m)
+  expect keeper.admit(ann, 1, last_moment - 1m) == :retry_at(last_moment)
+  _ = keeper.spend(ann, 10, last_moment)
+  expect keeper.admit(ann, 1, last_moment) == :never_fits
+}
+
+fn same_limit(_key: Int, limit: Limit) -> Limit { limit }
+
+test "the largest weights don't overflow" {
+  most = Int.max_value()
+  var keeper = Keeper<Int>.new(same_limit(_, Limit { capacity: most, window: 1s }))
+  for second in 0..5 {
+    _ = keeper.spend([0], most, at(second * 1s))
+    expect keeper.admit([0], most, at(second * 1s)) == :retry_at(at(second * 1s + 1s))
+  }
+}
+
+test "a capacity of 0 blocks a key" {
+  var keeper = Keeper<Int>.new(same_limit(_, Limit { capacity: 0, window: 1s }))
+  expect keeper.admit([0], 1, at(0s)) == :never_fits
+}
