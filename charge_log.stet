@@ -5,7 +5,8 @@ import ./prefix_sums { PrefixSums }
 // One admission's weight, which counts against the key at every time before `expires`.
 pub data Charge { id: Int, expires: Int, weight: Int }
 
-// `sums` has the charges' weights, in the same order.
+// `sums` has the charges' weights, in the same order. A refunded charge keeps its place, with a
+// weight of 0, so that the later ones needn't move.
 pub type ChargeLog { charges: List<Charge>, sums: PrefixSums }
 
 pub fn ChargeLog.new() -> ChargeLog { ChargeLog { charges: [], sums: PrefixSums.new() } }
@@ -16,6 +17,18 @@ pub fn ChargeLog.add(edit self, charge: Charge) {
   if @charges.last()?.id == charge.id { return }
   @charges.push(charge)
   @sums.push(charge.weight)
+}
+
+// Takes a charge back, and returns whether it was still counting at `now`. The whole charge has to
+// match, so one that's been refunded already isn't found.
+pub fn ChargeLog.refund(edit self, charge: Charge, now: Int) -> Bool {
+  if charge.weight <= 0 or charge.expires <= now { return false }
+  index = @charges.partition_point(other => other.id < charge.id)
+  if @charges.get(index) != charge { return false }
+
+  @charges[index].weight = 0
+  @sums.subtract(index, charge.weight)
+  true
 }
 
 // Returns the weight that hasn't expired by `now`.

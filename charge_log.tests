@@ -22,3 +22,9 @@ test "a charge that's added twice counts once" {
   log.add(Charge { id: 0, expires: 10, weight: 3 })
   expect log.held_at(0) == 3
 }
+
+test "a refunded charge is neither held nor waited for" {
+  var log = log_of([(10, 1), (20, 2), (30, 4)])
+  expect log.refund(Charge { id: 1, expires: 20, weight: 2 }, 5)
+  expect log.held_at(5) == 5 and log.drained_to(3, 5) == 30
+}

@@ -19,8 +19,8 @@ pub type Decision<K: Key + Copy + Owned> =
   | retry_at(Moment)  // The request was refused, and this is the first time that it would fit.
   | never_fits        // The request was refused, and no wait would help.
 
-// The record of one admission. `at` is the time that it was charged at, which is later than the
-// supplied time if that had run backwards.
+// The record of one admission, for the keeper that made it. `at` is the time that it was charged
+// at, which is later than the supplied time if that had run backwards.
 pub type Receipt<K: Key + Copy + Owned> {
   id: Int,
   pub readonly keys: List<K>,
@@ -61,6 +61,19 @@ pub fn Keeper.admit(edit self, keys: [K], weight: Weight, now: Moment) -> Decisi
   }
 
   :admitted(receipt)
+}
+
+// Gives an admission's weight back to all of its keys, and returns whether that freed any. It's
+// false if the receipt has been refunded already, had no weight or no keys, or had left all of its
+// windows by the keeper's clock.
+pub fn Keeper.refund(edit self, receipt: Receipt<K>) -> Bool {
+  var has_freed = false
+  for key in receipt.keys {
+    edit log = @logs.get(key) else continue
+    if log.refund(receipt.charge(@limit_of(key)), @clock.micros()) { has_freed = true }
+  }
+
+  has_freed
 }
 
 // Returns the time at which `admit` would first charge this request, without charging it. That's

@@ -103,3 +103,43 @@ test "a capacity of 0 blocks a key" {
   var keeper = Keeper<Int>.new(same_limit(_, Limit { capacity: 0, window: 1s }))
   expect keeper.admit([0], 1, at(0s)) == :never_fits
 }
+
+test "a refund frees every limit, once" {
+  var keeper = new_keeper()
+  first = keeper.spend(ann, 5, at(0s))
+  _ = keeper.spend(ann, 5, at(0s))
+  expect keeper.refund(first)
+  expect not keeper.refund(first)
+  expect ann.map(key => keeper.remaining(key, at(0s))) == [5, 20]
+}
+
+test "a refund can bring the quoted time forward" {
+  var keeper = new_keeper()
+  _ = keeper.spend(ann, 5, at(0s))
+  second = keeper.spend(ann, 3, at(10s))
+  expect keeper.earliest_fit(ann, 8, at(20s)) == at(70s)
+  expect keeper.refund(second)
+  expect keeper.earliest_fit(ann, 8, at(20s)) == at(60s)
+}
+
+test "a late refund frees only the limits that it still counts against" {
+  var keeper = new_keeper()
+  early = keeper.spend(ann, 10, at(0s))
+  _ = keeper.spend(ann, 10, at(5m))
+  expect keeper.refund(early)
+  expect ann.map(key => keeper.remaining(key, at(5m))) == [0, 15]
+}
+
+test "a receipt that has left all of its windows frees nothing" {
+  var keeper = new_keeper()
+  early = keeper.spend(ann, 10, at(0s))
+  _ = keeper.spend(ann, 10, at(24h))
+  expect not keeper.refund(early)
+  expect ann.map(key => keeper.remaining(key, at(24h))) == [0, 15]
+}
+
+test "another keeper's receipt doesn't refund a different admission that has its id" {
+  var keeper = new_keeper(), other = new_keeper()
+  _ = keeper.spend(ann, 5, at(0s))
+  expect not keeper.refund(other.spend(ann, 5, at(1s)))
+}
