@@ -7,9 +7,14 @@ pub data Charge { id: Int, expires: Int, weight: Int }
 
 // `sums` has the charges' weights, in the same order. A refunded charge keeps its place, with a
 // weight of 0, so that the later ones needn't move.
-pub type ChargeLog { charges: List<Charge>, sums: PrefixSums }
+pub type ChargeLog { charges: List<Charge>, sums: PrefixSums, refunded_count: Size }
 
-pub fn ChargeLog.new() -> ChargeLog { ChargeLog { charges: [], sums: PrefixSums.new() } }
+pub fn ChargeLog.new() -> ChargeLog {
+  ChargeLog { charges: [], sums: PrefixSums.new(), refunded_count: 0 }
+}
+
+// Returns how many charges are stored, including those that no longer count.
+pub fn ChargeLog.stored_count(self) -> Size { @charges.size }
 
 // Adds a charge, whose id and expiry can't be less than any earlier one's. If the log already has
 // that id it does nothing, so a request that names a key twice is charged once.
@@ -28,7 +33,20 @@ pub fn ChargeLog.refund(edit self, charge: Charge, now: Int) -> Bool {
 
   @charges[index].weight = 0
   @sums.subtract(index, charge.weight)
+  @refunded_count += 1
   true
+}
+
+// Drops the charges that are refunded or have expired by `now`, once they may be more than half of
+// the log. Waiting that long makes the rebuilding take amortized constant time.
+pub fn ChargeLog.tidy(edit self, now: Int) {
+  tolerated = @charges.size / 2 - @refunded_count
+  if @charges.get(tolerated) is some(charge) and charge.expires > now { return }
+
+  kept = @charges.filter(each => each.weight > 0 and each.expires > now)
+  var sums = PrefixSums.new()
+  for each in kept { sums.push(each.weight) }
+  self = ChargeLog { charges: kept, sums, refunded_count: 0 }
 }
 
 // Returns the weight that hasn't expired by `now`.

@@ -28,3 +28,12 @@ test "a refunded charge is neither held nor waited for" {
   expect log.refund(Charge { id: 1, expires: 20, weight: 2 }, 5)
   expect log.held_at(5) == 5 and log.drained_to(3, 5) == 30
 }
+
+test "tidying waits until over half of the log may be dead" {
+  var log = log_of([(10, 1), (20, 2), (30, 4), (40, 8)])
+  log.tidy(20)
+  expect log.stored_count() == 4
+  expect log.refund(Charge { id: 3, expires: 40, weight: 8 }, 20)
+  log.tidy(20)
+  expect log.stored_count() == 1 and log.held_at(20) == 4
+}

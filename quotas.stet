@@ -5,7 +5,8 @@
 
 pub module
 
-import ./charge_log { Charge, ChargeLog }
+import ./charge_log { Charge }
+import ./key_logs { KeyLogs }
 
 // What a request costs, in whatever unit its limits use, such as calls, bytes or cents.
 pub type Weight = Int where it >= 0
@@ -31,18 +32,18 @@ pub type Receipt<K: Key + Copy + Owned> {
 // Each key has one limit, which `limit_of` gives, and a log of its own.
 pub type Keeper<K: Key + Copy + Owned> {
   limit_of: fn(K) -> Limit,
-  logs: Map<K, ChargeLog>,
+  logs: KeyLogs<K>,
   next_id: Int,
 
-  // The latest time of any admission. A supplied time that's earlier is taken to be this one, so a
-  // clock that runs backwards can't reopen a window.
+  // The latest time of any admission or sweep. A supplied time that's earlier is taken to be this
+  // one, so a clock that runs backwards can't reopen a window.
   pub readonly clock: Moment,
 }
 
 const first_moment = Moment.checked_from_micros(-(1 << 59)) else panic("it's in a Moment's range")
 
 pub fn Keeper.new(take limit_of: fn(K) -> Limit) -> Keeper<K> {
-  Keeper { limit_of, logs: Map(), next_id: 0, clock: first_moment }
+  Keeper { limit_of, logs: KeyLogs.new(), next_id: 0, clock: first_moment }
 }
 
 // Charges `weight` to all of the keys if it fits under each one's limit, and otherwise changes
@@ -55,11 +56,11 @@ pub fn Keeper.admit(edit self, keys: [K], weight: Weight, now: Moment) -> Decisi
   @next_id += 1
   @clock = at
   if weight > 0 {
-    for key in keys {
-      @logs.get_or_insert(key, ChargeLog.new()).add(receipt.charge(@limit_of(key)))
-    }
+    for key in keys { @logs.add(key, receipt.charge(@limit_of(key)), at.micros()) }
   }
 
+  // Checking two keys for each that may have been added clears idle ones faster than they come.
+  @logs.tidy_next(2 * keys.size, at.micros())
   :admitted(receipt)
 }
 
@@ -69,8 +70,7 @@ pub fn Keeper.admit(edit self, keys: [K], weight: Weight, now: Moment) -> Decisi
 pub fn Keeper.refund(edit self, receipt: Receipt<K>) -> Bool {
   var has_freed = false
   for key in receipt.keys {
-    edit log = @logs.get(key) else continue
-    if log.refund(receipt.charge(@limit_of(key)), @clock.micros()) { has_freed = true }
+    if @logs.refund(key, receipt.charge(@limit_of(key)), @clock.micros()) { has_freed = true }
   }
 
   has_freed
@@ -83,7 +83,7 @@ pub fn Keeper.earliest_fit(self, keys: [K], weight: Weight, now: Moment) -> Mome
   for key in keys {
     allowed = @limit_of(key).capacity - weight
     if allowed < 0 { return none }
-    if @logs.get(key) is some(log) { earliest = log.drained_to(allowed, earliest) }
+    if @logs.by_key.get(key) is some(log) { earliest = log.drained_to(allowed, earliest) }
   }
 
   Moment.checked_from_micros(earliest)
@@ -92,9 +92,20 @@ pub fn Keeper.earliest_fit(self, keys: [K], weight: Weight, now: Moment) -> Mome
 // Returns the most weight that the key has room for.
 pub fn Keeper.remaining(self, key: K, now: Moment) -> Weight {
   capacity = @limit_of(key).capacity
-  log = @logs.get(key) else return capacity
+  log = @logs.by_key.get(key) else return capacity
   Int(capacity - log.held_at(max(now, @clock).micros()))
 }
+
+// Moves the clock up to `now`, and forgets every key that has nothing left in its window. It looks
+// at all the keys. Admissions clear a few each, so this is only needed to free memory promptly when
+// traffic drops.
+pub fn Keeper.sweep(edit self, now: Moment) {
+  @clock = max(now, @clock)
+  @logs.tidy_all(@clock.micros())
+}
+
+// Returns how many keys are stored, including idle ones that haven't been cleared yet.
+pub fn Keeper.key_count(self) -> Size { @logs.by_key.size }
 
 // Returns what this admission puts in the log of a key that has this limit. The expiry is added up
 // in microseconds, since a Moment's own sum would stop at the end of its range, and expire early.

@@ -143,3 +143,65 @@ test "another keeper's receipt doesn't refund a different admission that has its
   _ = keeper.spend(ann, 5, at(0s))
   expect not keeper.refund(other.spend(ann, 5, at(1s)))
 }
+
+fn Keeper.stored_count(self) -> Int {
+  var count = 0
+  for _, log in @logs.by_key { count += log.stored_count() }
+  count
+}
+
+// Each key may have 1,000 in any second.
+fn keeper_of_numbers() -> Keeper<Int> {
+  Keeper.new(same_limit(_, Limit { capacity: 1000, window: 1s }))
+}
+
+test "keys that are used once don't pile up" {
+  var keeper = keeper_of_numbers()
+  for n in 0..20_000 {
+    _ = keeper.spend([2 * n, 2 * n + 1], 1, at(n * 10ms))  // So 200 keys are in their windows.
+    expect keeper.key_count() <= 400
+  }
+}
+
+test "a busy key stores at most twice what's in its window" {
+  var keeper = keeper_of_numbers()
+  for n in 0..5000 {
+    _ = keeper.spend([0], 1, at(n * 10ms))
+    expect keeper.stored_count() <= 200
+  }
+}
+
+test "refused, refunded and weightless requests don't pile up" {
+  var keeper = keeper_of_numbers()
+  _ = keeper.spend([0], 999, at(0s))
+  for n in 1..1000 {
+    expect keeper.admit([n, 0], 2, at(0s)) is :retry_at(_)
+    expect keeper.refund(keeper.spend([n, 0], 1, at(0s)))
+    _ = keeper.spend([-n, 0], 0, at(0s))
+    expect keeper.key_count() <= 2 and keeper.stored_count() <= 2
+  }
+}
+
+test "a burst of keys is cleared by later admissions" {
+  var keeper = keeper_of_numbers()
+  for n in 0..1000 { _ = keeper.spend([n], 1, at(0s)) }
+  for _ in 0..501 { _ = keeper.spend([0], 1, at(1s)) }
+  expect keeper.key_count() == 1
+}
+
+test "a sweep forgets just the idle keys" {
+  var keeper = keeper_of_numbers()
+  for n in 0..1000 { _ = keeper.spend([n], 1, at(n * 1ms)) }
+  keeper.sweep(at(1900ms))
+  expect keeper.key_count() == 99
+  expect [900, 901].map(key => keeper.remaining(key, at(1900ms))) == [1000, 999]
+}
+
+test "a key that's been forgotten can't be reopened by an earlier time or an old receipt" {
+  var keeper = keeper_of_numbers()
+  first = keeper.spend([0], 1000, at(0s))
+  keeper.sweep(at(1s))
+  expect keeper.spend([0], 1000, at(0s)).at == at(1s)
+  expect not keeper.refund(first)
+  expect keeper.admit([0], 1, at(0s)) == :retry_at(at(2s))
+}

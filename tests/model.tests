@@ -51,13 +51,14 @@ type Trial {
 type SmallWeight = Int where 0 <= it <= 9
 type Shift = Int where -6 <= it <= 12
 
-type Step = request(List<Key>, SmallWeight) | refund(u8) | shift_time(Shift)
+type Step = request(List<Key>, SmallWeight) | refund(u8) | shift_time(Shift) | sweep
 
 fn Trial.take_step(edit self, step: Step) {
   match step {
     :request(keys, weight) => @request(keys, weight)
     :refund(age) => if age < @receipts.size { @refund(@receipts.size - 1 - age) }
     :shift_time(shift) => @now += shift
+    :sweep => @sweep()
   }
 
   for key in 0..capacities.size {
@@ -98,6 +99,14 @@ fn Trial.refund(edit self, index: Int) {
   expect @keeper.refund(@receipts[index]) == expected
 }
 
+fn Trial.sweep(edit self) {
+  @keeper.sweep(moment(@now))
+  @model.clock = max(@now, @model.clock)
+  var busy_count = 0
+  for key in 0..capacities.size { busy_count += Int(@model.used(key, @model.clock) > 0) }
+  expect @keeper.key_count() == busy_count
+}
+
 // The fullest window always ends at some admission's time.
 fn Trial.expect_no_window_overfull(self) {
   for admission in @model.admissions {
@@ -115,9 +124,10 @@ test "a keeper agrees with the model" (steps: List<Step>) {
 test "a keeper agrees with the model over long, busy runs" {
   var rng = random.new(each(0..6)), trial = Trial {}
   for _ in 0..600 {
-    trial.take_step(match rng.below(10) {
-      0..=5 => :request(List.filled_by(1 + rng.below(3), _ => rng.below(5)), rng.below(5))
-      6 => :refund(u8(rng.below(20)))
+    trial.take_step(match rng.below(41) {
+      0..=23 => :request(List.filled_by(1 + rng.below(3), _ => rng.below(5)), rng.below(5))
+      24..=27 => :refund(u8(rng.below(20)))
+      28 => :sweep
       else => :shift_time(rng.below(7) - 2)
     })
   }
