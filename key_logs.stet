@@ -1,7 +1,7 @@
 // A log for each key that's in use, and the clearing of keys that have gone idle. Times are in
 // microseconds.
 
-import ./charge_log { Charge, ChargeLog }
+import ./charge_log { Charge, ChargeLog, adds_nothing, can_follow, except_for, live }
 
 pub type KeyLogs<K: Key + Copy + Owned> {
   pub readonly by_key: Map<K, ChargeLog>,
@@ -14,9 +14,24 @@ pub type KeyLogs<K: Key + Copy + Owned> {
   peak_size: Size,
 }
 
-pub fn KeyLogs.new() -> KeyLogs<K> { KeyLogs { by_key: Map(), untidied: 0, peak_size: 0 } }
+pub fn KeyLogs.new() -> KeyLogs<K> {
+  claim every key: K { stored(result.by_key, key).size == 0 }
+
+  KeyLogs { by_key: Map(), untidied: 0, peak_size: 0 }
+}
 
 pub fn KeyLogs.add(edit self, key: K, charge: Charge, now: Int) {
+  spec before = stored(old @by_key, key)
+
+  proved require can_follow(before, charge) and charge.expires > now
+  claim live(stored(@by_key, key), now)
+    == if live(before, now).has(charge) { live(before, now) } else { live(before, now) + [charge] }
+  claim every each in stored(@by_key, key) { each == charge or before.has(each) }
+  claim every other: K {
+    other == key or stored(@by_key, other) == stored(old @by_key, other)
+  }
+
+  proof charge_log.live_members(before, now)
   edit log = @by_key.get_or_insert(key, ChargeLog.new())
   log.add(charge)
   log.tidy(now)
@@ -25,6 +40,15 @@ pub fn KeyLogs.add(edit self, key: K, charge: Charge, now: Int) {
 
 // Returns whether the charge was still counting against the key.
 pub fn KeyLogs.refund(edit self, key: K, charge: Charge, now: Int) -> Bool {
+  spec before = stored(old @by_key, key)
+
+  claim result == live(before, now).has(charge)
+  claim live(stored(@by_key, key), now) == except_for(live(before, now), charge)
+  claim adds_nothing(before, stored(@by_key, key))
+  claim every other: K {
+    other == key or stored(@by_key, other) == stored(old @by_key, other)
+  }
+
   edit log = @by_key.get(key) else return false
   was_counting = log.refund(charge, now)
   log.tidy(now)
@@ -33,7 +57,11 @@ pub fn KeyLogs.refund(edit self, key: K, charge: Charge, now: Int) -> Bool {
 
 // Tidies the next `count` logs in turn.
 pub fn KeyLogs.tidy_next(edit self, count: Int, now: Int) {
+  claim drops_only_dead(old @by_key, @by_key, now)
+
   for _ in 0..min(count, @by_key.size) {
+    invariant drops_only_dead(old @by_key, @by_key, now)
+
     if @untidied == 0 { @untidied = @by_key.size }
     @untidied -= 1
     tidy_at(edit @by_key, @untidied, now)
@@ -43,13 +71,30 @@ pub fn KeyLogs.tidy_next(edit self, count: Int, now: Int) {
 }
 
 pub fn KeyLogs.tidy_all(edit self, now: Int) {
-  for position in reverse 0..@by_key.size { tidy_at(edit @by_key, position, now) }
+  claim drops_only_dead(old @by_key, @by_key, now)
+  claim every _, log in @by_key { is_compact(log, now) }
+
+  for position in reverse 0..@by_key.size {
+    invariant drops_only_dead(old @by_key, @by_key, now)
+    invariant position <= @by_key.size
+    invariant every i in position..@by_key.size { is_compact(@by_key.value_at(i), now) }
+
+    tidy_at(edit @by_key, position, now)
+  }
+
   @untidied = 0
   @release_spare_room()
 }
 
 // Tidies one log, and removes its key if that empties it.
 fn tidy_at<K: Key + Copy + Owned>(edit by_key: Map<K, ChargeLog>, position: Size, now: Int) {
+  require position < by_key.size
+  claim drops_only_dead(old by_key, by_key, now)
+  claim old by_key.size - 1 <= by_key.size <= old by_key.size
+  claim if every i in position + 1..old by_key.size { is_compact((old by_key).value_at(i), now) } {
+    every i in position..by_key.size { is_compact(by_key.value_at(i), now) }
+  }
+
   edit log = by_key.value_at(position)
   log.tidy(now)
   if log.stored_count() == 0 { by_key.swap_remove(by_key.key_at(position)) }
@@ -61,4 +106,25 @@ fn KeyLogs.release_spare_room(edit self) {
     @by_key.shrink_to_fit()
     @peak_size = @by_key.size
   }
+}
+
+// The charges that are stored for a key, whether or not they still count.
+pub spec fn stored<K: Key + Copy + Owned>(by_key: Map<K, ChargeLog>, key: K) -> [Charge] {
+  if by_key.get(key) is some(log) { log.charges } else { [] }
+}
+
+pub spec fn drops_only_dead<K: Key + Copy + Owned>(
+  before: Map<K, ChargeLog>,
+  after: Map<K, ChargeLog>,
+  now: Int,
+) -> Bool {
+  every key: K {
+    live(stored(after, key), now) == live(stored(before, key), now)
+      and every charge in stored(after, key) { stored(before, key).has(charge) }
+  }
+}
+
+// Whether a log isn't empty, and at least half of its charges still count.
+pub spec fn is_compact(log: ChargeLog, now: Int) -> Bool {
+  0 < log.charges.size <= 2 * live(log.charges, now).size
 }

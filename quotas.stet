@@ -5,8 +5,8 @@
 
 pub module
 
-import ./charge_log { Charge }
-import ./key_logs { KeyLogs }
+import ./charge_log { Charge, except_for, held, live }
+import ./key_logs { KeyLogs, is_compact, stored }
 
 // What a request costs, in whatever unit its limits use, such as calls, bytes or cents.
 pub type Weight = Int where it >= 0
@@ -39,16 +39,58 @@ pub type Keeper<K: Key + Copy + Owned> {
   // one, so a clock that runs backwards can't reopen a window.
   pub readonly clock: Moment,
 }
+  // So the next charge will be in order in any log.
+  claim every key: K {
+    are_before(
+      stored(@logs.by_key, key),
+      @next_id,
+      @clock.micros() + @limit_of(key).window.micros(),
+    )
+  }
+  claim every pub method {
+    identical(@limit_of, old @limit_of) and @clock >= old @clock and @next_id >= old @next_id
+  }
 
 const first_moment = Moment.checked_from_micros(-(1 << 59)) else panic("it's in a Moment's range")
 
 pub fn Keeper.new(take limit_of: fn(K) -> Limit) -> Keeper<K> {
+  claim identical(result.limit_of, old limit_of)
+  claim every key: K { result.charges(key).size == 0 }
+
   Keeper { limit_of, logs: KeyLogs.new(), next_id: 0, clock: first_moment }
 }
 
 // Charges `weight` to all of the keys if it fits under each one's limit, and otherwise changes
 // nothing. A key that's listed twice is charged once.
 pub fn Keeper.admit(edit self, keys: [K], weight: Weight, now: Moment) -> Decision<K> {
+  spec start = max(now, old @clock)
+
+  // A request is admitted exactly when it fits, and a refusal changes nothing.
+  claim (result is :admitted(_)) == (old self).fits(keys, weight, start)
+  claim result is :admitted(_) or identical(self, old self)
+
+  // The quoted time is the first at which it fits, and "never" means at no time at all.
+  claim if result is :retry_at(quoted) {
+    quoted > start and @first_fits_at(keys, weight, start, quoted)
+  }
+
+  claim if result is :never_fits { @never_fits(keys, weight, start) }
+
+  // An admission is charged once to each of its keys, and to no other.
+  claim if result is :admitted(receipt) {
+    receipt.keys == keys
+      and receipt.weight == weight
+      and receipt.at == start
+      and @clock == start
+      and receipt.id == old @next_id
+      and @next_id == receipt.id + 1
+      and every key: K {
+        @charges(key)
+          == live((old self).charges(key), start.micros())
+            + if weight > 0 and keys.has(key) { [receipt.charge(@limit_of(key))] } else { [] }
+      }
+  }
+
   at = @earliest_fit(keys, weight, now) else return :never_fits
   if at > max(now, @clock) { return :retry_at(at) }
 
@@ -56,11 +98,29 @@ pub fn Keeper.admit(edit self, keys: [K], weight: Weight, now: Moment) -> Decisi
   @next_id += 1
   @clock = at
   if weight > 0 {
-    for key in keys { @logs.add(key, receipt.charge(@limit_of(key)), at.micros()) }
+    for done, key in keys {
+      invariant every other: K {
+        spec charge = receipt.charge(@limit_of(other))
+        spec before = stored((old self).logs.by_key, other)
+        live(stored(@logs.by_key, other), at.micros())
+            == live(before, at.micros()) + if keys[..done].has(other) { [charge] } else { [] }
+          and every each in stored(@logs.by_key, other) { each == charge or before.has(each) }
+      }
+
+      proof charge_log.live_members(stored((old self).logs.by_key, key), at.micros())
+      @logs.add(key, receipt.charge(@limit_of(key)), at.micros())
+    }
   }
 
   // Checking two keys for each that may have been added clears idle ones faster than they come.
   @logs.tidy_next(2 * keys.size, at.micros())
+  prove every key: K {
+    live((old self).charges(key), at.micros())
+      == live(stored((old self).logs.by_key, key), at.micros())
+  } by {
+    charge_log.live_later(stored((old self).logs.by_key, key), (old @clock).micros(), at.micros())
+  }
+
   :admitted(receipt)
 }
 
@@ -68,8 +128,44 @@ pub fn Keeper.admit(edit self, keys: [K], weight: Weight, now: Moment) -> Decisi
 // false if the receipt has been refunded already, had no weight or no keys, or had left all of its
 // windows by the keeper's clock.
 pub fn Keeper.refund(edit self, receipt: Receipt<K>) -> Bool {
+  claim result
+    == any key in receipt.keys { (old self).charges(key).has(receipt.charge(@limit_of(key))) }
+  claim @clock == old @clock
+
+  // It takes this admission's charge from each of its keys, and touches nothing else.
+  claim every key: K {
+    @charges(key)
+      == if receipt.keys.has(key) {
+        except_for((old self).charges(key), receipt.charge(@limit_of(key)))
+      } else {
+        (old self).charges(key)
+      }
+  }
+
   var has_freed = false
-  for key in receipt.keys {
+  for done, key in receipt.keys {
+    invariant has_freed == any each in receipt.keys[..done] {
+      (old self).charges(each).has(receipt.charge(@limit_of(each)))
+    }
+
+    invariant every other: K {
+      live(stored(@logs.by_key, other), @clock.micros())
+        == if receipt.keys[..done].has(other) {
+          except_for((old self).charges(other), receipt.charge(@limit_of(other)))
+        } else {
+          (old self).charges(other)
+        }
+    }
+
+    invariant every other: K {
+      are_before(
+        stored(@logs.by_key, other),
+        @next_id,
+        @clock.micros() + @limit_of(other).window.micros(),
+      )
+    }
+
+    proof charge_log.except_for_twice((old self).charges(key), receipt.charge(@limit_of(key)))
     if @logs.refund(key, receipt.charge(@limit_of(key)), @clock.micros()) { has_freed = true }
   }
 
@@ -79,8 +175,31 @@ pub fn Keeper.refund(edit self, receipt: Receipt<K>) -> Bool {
 // Returns the time at which `admit` would first charge this request, without charging it. That's
 // none if the weight is more than a limit's capacity, or the wait would outlast a Moment's range.
 pub fn Keeper.earliest_fit(self, keys: [K], weight: Weight, now: Moment) -> Moment? {
+  spec start = max(now, @clock)
+
+  claim if result is some(time) {
+    @first_fits_at(keys, weight, start, time)
+  } else {
+    @never_fits(keys, weight, start)
+  }
+
   var earliest = max(now, @clock).micros()
-  for key in keys {
+  for done, key in keys {
+    invariant earliest >= start.micros()
+    invariant every time: Moment {
+      if time >= start {
+        @fits(keys[..done], weight, time) == (time.micros() >= earliest)
+      }
+    }
+
+    prove every time: Moment {
+      if time >= start {
+        @used(key, time) == held(stored(@logs.by_key, key), time.micros()) >= 0
+      }
+    } by {
+      charge_log.held_of_live(stored(@logs.by_key, key), @clock.micros(), time.micros())
+    }
+
     allowed = @limit_of(key).capacity - weight
     if allowed < 0 { return none }
     if @logs.by_key.get(key) is some(log) { earliest = log.drained_to(allowed, earliest) }
@@ -91,6 +210,13 @@ pub fn Keeper.earliest_fit(self, keys: [K], weight: Weight, now: Moment) -> Mome
 
 // Returns the most weight that the key has room for.
 pub fn Keeper.remaining(self, key: K, now: Moment) -> Weight {
+  claim result == @limit_of(key).capacity - @used(key, max(now, @clock))
+
+  proof charge_log.held_of_live(
+    stored(@logs.by_key, key),
+    @clock.micros(),
+    max(now, @clock).micros(),
+  )
   capacity = @limit_of(key).capacity
   log = @logs.by_key.get(key) else return capacity
   Int(capacity - log.held_at(max(now, @clock).micros()))
@@ -100,6 +226,21 @@ pub fn Keeper.remaining(self, key: K, now: Moment) -> Weight {
 // at all the keys. Admissions clear a few each, so this is only needed to free memory promptly when
 // traffic drops.
 pub fn Keeper.sweep(edit self, now: Moment) {
+  claim @clock == max(now, old @clock)
+  claim every key: K {
+    @charges(key) == live((old self).charges(key), @clock.micros())
+  }
+
+  // No idle key is left, and no key stores more than twice the charges that still count.
+  claim every _, log in @logs.by_key { is_compact(log, @clock.micros()) }
+
+  prove every key: K {
+    live(@charges(key), max(now, @clock).micros())
+      == live(stored(@logs.by_key, key), max(now, @clock).micros())
+  } by {
+    charge_log.live_later(stored(@logs.by_key, key), @clock.micros(), max(now, @clock).micros())
+  }
+
   @clock = max(now, @clock)
   @logs.tidy_all(@clock.micros())
 }
@@ -111,4 +252,43 @@ pub fn Keeper.key_count(self) -> Size { @logs.by_key.size }
 // in microseconds, since a Moment's own sum would stop at the end of its range, and expire early.
 fn Receipt.charge(self, limit: Limit) -> Charge {
   Charge { id: @id, expires: @at.micros() + limit.window.micros(), weight: @weight }
+}
+
+// The claims are written in these terms.
+
+// The charges that count against a key at the keeper's clock.
+internal spec fn Keeper.charges(self, key: K) -> [Charge] {
+  live(stored(@logs.by_key, key), @clock.micros())
+}
+
+// The weight that will still count against a key at a time that's no earlier than the clock.
+internal spec fn Keeper.used(self, key: K, time: Moment) -> Int {
+  held(@charges(key), time.micros())
+}
+
+internal spec fn Keeper.fits(self, keys: [K], weight: Int, time: Moment) -> Bool {
+  every key in keys { @used(key, time) + weight <= @limit_of(key).capacity }
+}
+
+// From `start` on, the request fits at `first` and at every later time, and at no earlier one.
+internal spec fn Keeper.first_fits_at(
+  self,
+  keys: [K],
+  weight: Int,
+  start: Moment,
+  first: Moment,
+) -> Bool {
+  first >= start and every time: Moment {
+    if time >= start { @fits(keys, weight, time) == (time >= first) }
+  }
+}
+
+internal spec fn Keeper.never_fits(self, keys: [K], weight: Int, start: Moment) -> Bool {
+  every time: Moment {
+    if time >= start { not @fits(keys, weight, time) }
+  }
+}
+
+spec fn are_before(charges: [Charge], next_id: Int, next_expiry: Int) -> Bool {
+  every charge in charges { charge.id < next_id and charge.expires <= next_expiry }
 }

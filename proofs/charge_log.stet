@@ -59,3 +59,19 @@ proof fn held_is_at_most(charges: [Charge], first: Int, time: Int) {
     held(charges, time) <= weight_from(charges, first)
   }
 }
+
+pub proof fn live_later(charges: [Charge], now: Int, later: Int) {
+  require now <= later
+  claim live(live(charges, now), later) == live(charges, later)
+}
+
+pub proof fn held_of_live(charges: [Charge], now: Int, later: Int) {
+  claim if now <= later and every charge in charges { charge.weight >= 0 } {
+    held(live(charges, now), later) == held(charges, later) >= 0
+  }
+}
+
+pub proof fn except_for_twice(charges: [Charge], removed: Charge) {
+  claim except_for(except_for(charges, removed), removed) == except_for(charges, removed)
+  claim not except_for(charges, removed).has(removed)
+}
