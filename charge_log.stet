@@ -1,11 +1,14 @@
 // The charges that have been made to one key, oldest first. Times are in microseconds.
+//
+// A log doesn't know its key's window. Its callers pass a *cutoff*, which is one window before the
+// present, and a charge that was made at or before the cutoff has expired.
 
 part proofs/charge_log
 
 import ./prefix_sums { PrefixSums }
 
-// One admission's weight, which counts against the key at every time before `expires`.
-pub data Charge { id: Int, expires: Int, weight: Int }
+// One admission's weight, and when it was admitted.
+pub data Charge { id: Int, at: Int, weight: Int }
 
 // `sums` has the charges' weights, in the same order. A refunded charge keeps its place, with a
 // weight of 0, so that the later ones needn't move.
@@ -24,7 +27,7 @@ pub fn ChargeLog.new() -> ChargeLog {
 // Returns how many charges are stored, including those that no longer count.
 pub fn ChargeLog.stored_count(self) -> Size { @charges.size }
 
-// Adds a charge, whose id and expiry can't be less than any earlier one's. If the log already has
+// Adds a charge, whose id and time can't be less than any earlier one's. If the log already has
 // that id it does nothing, so a request that names a key twice is charged once.
 pub fn ChargeLog.add(edit self, charge: Charge) {
   proved require can_follow(@charges, charge)
@@ -35,97 +38,97 @@ pub fn ChargeLog.add(edit self, charge: Charge) {
   @sums.push(charge.weight)
 }
 
-// Takes a charge back, and returns whether it was still counting at `now`. The whole charge has to
+// Takes a charge back, and returns whether it was still counting. The whole charge has to
 // match, so one that's been refunded already isn't found.
-pub fn ChargeLog.refund(edit self, charge: Charge, now: Int) -> Bool {
-  claim result == live(old @charges, now).has(charge)
-  claim live(@charges, now) == except_for(live(old @charges, now), charge)
+pub fn ChargeLog.refund(edit self, charge: Charge, cutoff: Int) -> Bool {
+  claim result == live(old @charges, cutoff).has(charge)
+  claim live(@charges, cutoff) == except_for(live(old @charges, cutoff), charge)
   claim adds_nothing(old @charges, @charges)
 
-  proof live_members(@charges, now)
-  if charge.weight <= 0 or charge.expires <= now { return false }
+  proof live_members(@charges, cutoff)
+  if charge.weight <= 0 or charge.at <= cutoff { return false }
   index = @charges.partition_point(other => other.id < charge.id)
   if @charges.get(index) != charge { return false }
 
-  proof clearing_removes_one(@charges, index, now)
+  proof clearing_removes_one(@charges, index, cutoff)
   @charges[index].weight = 0
   @sums.subtract(index, charge.weight)
   @refunded_count += 1
   true
 }
 
-// Drops the charges that are refunded or have expired by `now`, once they may be more than half of
+// Drops the charges that are refunded or have expired, once they may be more than half of
 // the log. Waiting that long makes the rebuilding take amortized constant time.
-pub fn ChargeLog.tidy(edit self, now: Int) {
-  claim live(@charges, now) == live(old @charges, now)
+pub fn ChargeLog.tidy(edit self, cutoff: Int) {
+  claim live(@charges, cutoff) == live(old @charges, cutoff)
   claim every charge in @charges { (old @charges).has(charge) }
-  claim @charges.size <= 2 * live(@charges, now).size
+  claim @charges.size <= 2 * live(@charges, cutoff).size
 
   tolerated = @charges.size / 2 - @refunded_count
-  if @charges.get(tolerated) is some(charge) and charge.expires > now {
-    proof few_are_dead(@charges, tolerated, now)
+  if @charges.get(tolerated) is some(charge) and charge.at > cutoff {
+    proof few_are_dead(@charges, tolerated, cutoff)
     return
   }
 
-  kept = @charges.filter(each => each.weight > 0 and each.expires > now)
+  kept = @charges.filter(each => each.weight > 0 and each.at > cutoff)
   var sums = PrefixSums.new()
-  for at, each in kept {
-    invariant sums.amounts == kept[..at].map(charge => charge.weight)
+  for done, each in kept {
+    invariant sums.amounts == kept[..done].map(charge => charge.weight)
 
     sums.push(each.weight)
   }
 
-  proof live_is_in_order(@charges, now)
+  proof live_is_in_order(@charges, cutoff)
   self = ChargeLog { charges: kept, sums, refunded_count: 0 }
 }
 
-// Returns the weight that hasn't expired by `now`.
-pub fn ChargeLog.held_at(self, now: Int) -> i128 {
-  claim result == held(@charges, now)
+// Returns the weight that hasn't expired.
+pub fn ChargeLog.held_at(self, cutoff: Int) -> i128 {
+  claim result == held(@charges, cutoff)
 
-  expired = @charges.partition_point(charge => charge.expires <= now)
-  proof held_is_at_least(@charges, expired, now)
-  proof held_is_at_most(@charges, expired, now)
+  expired = @charges.partition_point(charge => charge.at <= cutoff)
+  proof held_is_at_least(@charges, expired, cutoff)
+  proof held_is_at_most(@charges, expired, cutoff)
   @sums.total - @sums.sum_of_first(expired)
 }
 
-// Returns the first time, from `now` on, at which the log holds no more than `allowed`.
-pub fn ChargeLog.drained_to(self, allowed: Int, now: Int) -> Int {
+// Returns the first cutoff, from this one on, at which the log holds no more than `allowed`.
+pub fn ChargeLog.drained_to(self, allowed: Int, cutoff: Int) -> Int {
   require allowed >= 0
-  claim result >= now
-  claim every time: Int {
-    if time >= now { (held(@charges, time) <= allowed) == (time >= result) }
+  claim result >= cutoff
+  claim every later: Int {
+    if later >= cutoff { (held(@charges, later) <= allowed) == (later >= result) }
   }
 
   // Charges expire in order, so the wait is for the one that completes the excess. That may have
   // expired already.
   excess = @sums.total - allowed
-  prove every time: Int { held(@charges, time) <= @sums.total } by {
-    held_is_at_most(@charges, 0, time)
+  prove every other: Int { held(@charges, other) <= @sums.total } by {
+    held_is_at_most(@charges, 0, other)
   }
 
-  if excess <= 0 { return now }
+  if excess <= 0 { return cutoff }
   index = @sums.index_reaching(excess)
-  prove every time: Int {
-    (held(@charges, time) <= allowed) == (time >= @charges[index].expires)
+  prove every other: Int {
+    (held(@charges, other) <= allowed) == (other >= @charges[index].at)
   } by {
-    held_is_at_least(@charges, index, time)
-    held_is_at_most(@charges, index + 1, time)
+    held_is_at_least(@charges, index, other)
+    held_is_at_most(@charges, index + 1, other)
   }
 
-  max(now, @charges[index].expires)
+  max(cutoff, @charges[index].at)
 }
 
 // The claims are written in these terms.
 
-// The charges that still count at `now`.
-pub spec fn live(charges: [Charge], now: Int) -> [Charge] {
-  charges.filter(charge => charge.weight > 0 and charge.expires > now)
+// The charges that still count.
+pub spec fn live(charges: [Charge], cutoff: Int) -> [Charge] {
+  charges.filter(charge => charge.weight > 0 and charge.at > cutoff)
 }
 
-// The weight that still counts at `time`.
-pub spec fn held(charges: [Charge], time: Int) -> Int {
-  charges.sum(charge => if charge.expires > time { charge.weight } else { 0 })
+// The weight that still counts.
+pub spec fn held(charges: [Charge], cutoff: Int) -> Int {
+  charges.sum(charge => if charge.at > cutoff { charge.weight } else { 0 })
 }
 
 pub spec fn except_for(charges: [Charge], removed: Charge) -> [Charge] {
@@ -140,13 +143,11 @@ pub spec fn can_follow(charges: [Charge], next: Charge) -> Bool {
 // Whether each charge that's in `after` was in `before`, though perhaps with another weight.
 pub spec fn adds_nothing(before: [Charge], after: [Charge]) -> Bool {
   every charge in after {
-    any earlier in before {
-      earlier.id == charge.id and earlier.expires == charge.expires
-    }
+    any earlier in before { earlier.id == charge.id and earlier.at == charge.at }
   }
 }
 
-spec fn is_before(a: Charge, b: Charge) -> Bool { a.id < b.id and a.expires <= b.expires }
+spec fn is_before(a: Charge, b: Charge) -> Bool { a.id < b.id and a.at <= b.at }
 
 spec fn is_in_order(charges: [Charge]) -> Bool {
   every j in 0..charges.size {

@@ -1,13 +1,13 @@
-// Returns a log whose charges have ids from 0, and these expiries and weights.
+// Returns a log whose charges have ids from 0, and these times and weights.
 fn log_of(charges: [(Int, Int)]) -> ChargeLog {
   var log = ChargeLog.new()
-  for id, (expires, weight) in charges { log.add(Charge { id, expires, weight }) }
+  for id, (at, weight) in charges { log.add(Charge { id, at, weight }) }
   log
 }
 
-test "a charge stops counting at the time that it expires" {
+test "a charge stops counting when the cutoff reaches it" {
   log = log_of([(10, 1), (20, 2), (20, 4), (30, 8)])
-  expect [9, 10, 19, 20, 29, 30].map(now => log.held_at(now)) == [15, 14, 14, 8, 8, 0]
+  expect [9, 10, 19, 20, 29, 30].map(cutoff => log.held_at(cutoff)) == [15, 14, 14, 8, 8, 0]
 }
 
 test "a log drains as soon as enough has expired, and never in the past" {
@@ -19,13 +19,13 @@ test "a log drains as soon as enough has expired, and never in the past" {
 
 test "a charge that's added twice counts once" {
   var log = log_of([(10, 3)])
-  log.add(Charge { id: 0, expires: 10, weight: 3 })
+  log.add(Charge { id: 0, at: 10, weight: 3 })
   expect log.held_at(0) == 3
 }
 
 test "a refunded charge is neither held nor waited for" {
   var log = log_of([(10, 1), (20, 2), (30, 4)])
-  expect log.refund(Charge { id: 1, expires: 20, weight: 2 }, 5)
+  expect log.refund(Charge { id: 1, at: 20, weight: 2 }, 5)
   expect log.held_at(5) == 5 and log.drained_to(3, 5) == 30
 }
 
@@ -33,7 +33,7 @@ test "tidying waits until over half of the log may be dead" {
   var log = log_of([(10, 1), (20, 2), (30, 4), (40, 8)])
   log.tidy(20)
   expect log.stored_count() == 4
-  expect log.refund(Charge { id: 3, expires: 40, weight: 8 }, 20)
+  expect log.refund(Charge { id: 3, at: 40, weight: 8 }, 20)
   log.tidy(20)
   expect log.stored_count() == 1 and log.held_at(20) == 4
 }

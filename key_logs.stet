@@ -1,5 +1,5 @@
-// A log for each key that's in use, and the clearing of keys that have gone idle. Times are in
-// microseconds.
+// A log for each key that's in use, and the clearing of keys that have gone idle. A cutoff is as in
+// charge_log.stet, and each key has its own.
 
 import ./charge_log { Charge, ChargeLog, adds_nothing, can_follow, except_for, live }
 
@@ -20,66 +20,73 @@ pub fn KeyLogs.new() -> KeyLogs<K> {
   KeyLogs { by_key: Map(), untidied: 0, peak_size: 0 }
 }
 
-pub fn KeyLogs.add(edit self, key: K, charge: Charge, now: Int) {
+pub fn KeyLogs.add(edit self, key: K, charge: Charge, cutoff: Int) {
   spec before = stored(old @by_key, key)
 
-  proved require can_follow(before, charge) and charge.expires > now
-  claim live(stored(@by_key, key), now)
-    == if live(before, now).has(charge) { live(before, now) } else { live(before, now) + [charge] }
+  proved require can_follow(before, charge) and charge.at > cutoff
+  claim live(stored(@by_key, key), cutoff)
+    == if live(before, cutoff).has(charge) {
+      live(before, cutoff)
+    } else {
+      live(before, cutoff) + [charge]
+    }
+
   claim every each in stored(@by_key, key) { each == charge or before.has(each) }
   claim every other: K {
     other == key or stored(@by_key, other) == stored(old @by_key, other)
   }
 
-  proof charge_log.live_members(before, now)
+  proof charge_log.live_members(before, cutoff)
   edit log = @by_key.get_or_insert(key, ChargeLog.new())
   log.add(charge)
-  log.tidy(now)
+  log.tidy(cutoff)
   @peak_size = max(@peak_size, @by_key.size)
 }
 
 // Returns whether the charge was still counting against the key.
-pub fn KeyLogs.refund(edit self, key: K, charge: Charge, now: Int) -> Bool {
+pub fn KeyLogs.refund(edit self, key: K, charge: Charge, cutoff: Int) -> Bool {
   spec before = stored(old @by_key, key)
 
-  claim result == live(before, now).has(charge)
-  claim live(stored(@by_key, key), now) == except_for(live(before, now), charge)
+  claim result == live(before, cutoff).has(charge)
+  claim live(stored(@by_key, key), cutoff) == except_for(live(before, cutoff), charge)
   claim adds_nothing(before, stored(@by_key, key))
   claim every other: K {
     other == key or stored(@by_key, other) == stored(old @by_key, other)
   }
 
   edit log = @by_key.get(key) else return false
-  was_counting = log.refund(charge, now)
-  log.tidy(now)
+  was_counting = log.refund(charge, cutoff)
+  log.tidy(cutoff)
   was_counting
 }
 
 // Tidies the next `count` logs in turn.
-pub fn KeyLogs.tidy_next(edit self, count: Int, now: Int) {
-  claim drops_only_dead(old @by_key, @by_key, now)
+pub fn KeyLogs.tidy_next(edit self, count: Int, cutoff_of: fn(K) -> Int) {
+  claim drops_only_dead(old @by_key, @by_key, cutoff_of)
 
   for _ in 0..min(count, @by_key.size) {
-    invariant drops_only_dead(old @by_key, @by_key, now)
+    invariant drops_only_dead(old @by_key, @by_key, cutoff_of)
 
     if @untidied == 0 { @untidied = @by_key.size }
     @untidied -= 1
-    tidy_at(edit @by_key, @untidied, now)
+    tidy_at(edit @by_key, @untidied, cutoff_of)
   }
 
   @release_spare_room()
 }
 
-pub fn KeyLogs.tidy_all(edit self, now: Int) {
-  claim drops_only_dead(old @by_key, @by_key, now)
-  claim every _, log in @by_key { is_compact(log, now) }
+pub fn KeyLogs.tidy_all(edit self, cutoff_of: fn(K) -> Int) {
+  claim drops_only_dead(old @by_key, @by_key, cutoff_of)
+  claim every key, log in @by_key { is_compact(log, cutoff_of(key)) }
 
   for position in reverse 0..@by_key.size {
-    invariant drops_only_dead(old @by_key, @by_key, now)
+    invariant drops_only_dead(old @by_key, @by_key, cutoff_of)
     invariant position <= @by_key.size
-    invariant every i in position..@by_key.size { is_compact(@by_key.value_at(i), now) }
+    invariant every i in position..@by_key.size {
+      is_compact(@by_key.value_at(i), cutoff_of(@by_key.key_at(i)))
+    }
 
-    tidy_at(edit @by_key, position, now)
+    tidy_at(edit @by_key, position, cutoff_of)
   }
 
   @untidied = 0
@@ -87,16 +94,23 @@ pub fn KeyLogs.tidy_all(edit self, now: Int) {
 }
 
 // Tidies one log, and removes its key if that empties it.
-fn tidy_at<K: Key + Copy + Owned>(edit by_key: Map<K, ChargeLog>, position: Size, now: Int) {
+fn tidy_at<K: Key + Copy + Owned>(
+  edit by_key: Map<K, ChargeLog>,
+  position: Size,
+  cutoff_of: fn(K) -> Int,
+) {
   require position < by_key.size
-  claim drops_only_dead(old by_key, by_key, now)
+  claim drops_only_dead(old by_key, by_key, cutoff_of)
   claim old by_key.size - 1 <= by_key.size <= old by_key.size
-  claim if every i in position + 1..old by_key.size { is_compact((old by_key).value_at(i), now) } {
-    every i in position..by_key.size { is_compact(by_key.value_at(i), now) }
+  claim if every i in position + 1..old by_key.size {
+    is_compact((old by_key).value_at(i), cutoff_of((old by_key).key_at(i)))
+  } {
+    every i in position..by_key.size { is_compact(by_key.value_at(i), cutoff_of(by_key.key_at(i))) }
   }
 
+  cutoff = cutoff_of(by_key.key_at(position))
   edit log = by_key.value_at(position)
-  log.tidy(now)
+  log.tidy(cutoff)
   if log.stored_count() == 0 { by_key.swap_remove(by_key.key_at(position)) }
 }
 
@@ -116,15 +130,15 @@ pub spec fn stored<K: Key + Copy + Owned>(by_key: Map<K, ChargeLog>, key: K) -> 
 pub spec fn drops_only_dead<K: Key + Copy + Owned>(
   before: Map<K, ChargeLog>,
   after: Map<K, ChargeLog>,
-  now: Int,
+  cutoff_of: fn(K) -> Int,
 ) -> Bool {
   every key: K {
-    live(stored(after, key), now) == live(stored(before, key), now)
+    live(stored(after, key), cutoff_of(key)) == live(stored(before, key), cutoff_of(key))
       and every charge in stored(after, key) { stored(before, key).has(charge) }
   }
 }
 
 // Whether a log isn't empty, and at least half of its charges still count.
-pub spec fn is_compact(log: ChargeLog, now: Int) -> Bool {
-  0 < log.charges.size <= 2 * live(log.charges, now).size
+pub spec fn is_compact(log: ChargeLog, cutoff: Int) -> Bool {
+  0 < log.charges.size <= 2 * live(log.charges, cutoff).size
 }

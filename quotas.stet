@@ -40,13 +40,7 @@ pub type Keeper<K: Key + Copy + Owned> {
   pub readonly clock: Moment,
 }
   // So the next charge will be in order in any log.
-  claim every key: K {
-    are_before(
-      stored(@logs.by_key, key),
-      @next_id,
-      @clock.micros() + @limit_of(key).window.micros(),
-    )
-  }
+  claim every key: K { are_before(stored(@logs.by_key, key), @next_id, @clock) }
   claim every pub method {
     identical(@limit_of, old @limit_of) and @clock >= old @clock and @next_id >= old @next_id
   }
@@ -86,8 +80,8 @@ pub fn Keeper.admit(edit self, keys: [K], weight: Weight, now: Moment) -> Decisi
       and @next_id == receipt.id + 1
       and every key: K {
         @charges(key)
-          == live((old self).charges(key), start.micros())
-            + if weight > 0 and keys.has(key) { [receipt.charge(@limit_of(key))] } else { [] }
+          == live((old self).charges(key), @limit_of(key).cutoff(start))
+            + if weight > 0 and keys.has(key) { [receipt.charge()] } else { [] }
       }
   }
 
@@ -100,27 +94,21 @@ pub fn Keeper.admit(edit self, keys: [K], weight: Weight, now: Moment) -> Decisi
   if weight > 0 {
     for done, key in keys {
       invariant every other: K {
-        spec charge = receipt.charge(@limit_of(other))
+        spec cutoff = @limit_of(other).cutoff(at)
         spec before = stored((old self).logs.by_key, other)
-        live(stored(@logs.by_key, other), at.micros())
-            == live(before, at.micros()) + if keys[..done].has(other) { [charge] } else { [] }
-          and every each in stored(@logs.by_key, other) { each == charge or before.has(each) }
+        spec after = stored(@logs.by_key, other)
+        live(after, cutoff)
+            == live(before, cutoff) + if keys[..done].has(other) { [receipt.charge()] } else { [] }
+          and every each in after { each == receipt.charge() or before.has(each) }
       }
 
-      proof charge_log.live_members(stored((old self).logs.by_key, key), at.micros())
-      @logs.add(key, receipt.charge(@limit_of(key)), at.micros())
+      proof charge_log.live_members(stored((old self).logs.by_key, key), @limit_of(key).cutoff(at))
+      @logs.add(key, receipt.charge(), @limit_of(key).cutoff(at))
     }
   }
 
   // Checking two keys for each that may have been added clears idle ones faster than they come.
-  @logs.tidy_next(2 * keys.size, at.micros())
-  prove every key: K {
-    live((old self).charges(key), at.micros())
-      == live(stored((old self).logs.by_key, key), at.micros())
-  } by {
-    charge_log.live_later(stored((old self).logs.by_key, key), (old @clock).micros(), at.micros())
-  }
-
+  @logs.tidy_next(2 * keys.size, key => @limit_of(key).cutoff(at))
   :admitted(receipt)
 }
 
@@ -128,15 +116,14 @@ pub fn Keeper.admit(edit self, keys: [K], weight: Weight, now: Moment) -> Decisi
 // false if the receipt has been refunded already, had no weight or no keys, or had left all of its
 // windows by the keeper's clock.
 pub fn Keeper.refund(edit self, receipt: Receipt<K>) -> Bool {
-  claim result
-    == any key in receipt.keys { (old self).charges(key).has(receipt.charge(@limit_of(key))) }
+  claim result == any key in receipt.keys { (old self).charges(key).has(receipt.charge()) }
   claim @clock == old @clock
 
   // It takes this admission's charge from each of its keys, and touches nothing else.
   claim every key: K {
     @charges(key)
       == if receipt.keys.has(key) {
-        except_for((old self).charges(key), receipt.charge(@limit_of(key)))
+        except_for((old self).charges(key), receipt.charge())
       } else {
         (old self).charges(key)
       }
@@ -144,29 +131,22 @@ pub fn Keeper.refund(edit self, receipt: Receipt<K>) -> Bool {
 
   var has_freed = false
   for done, key in receipt.keys {
-    invariant has_freed == any each in receipt.keys[..done] {
-      (old self).charges(each).has(receipt.charge(@limit_of(each)))
-    }
+    invariant has_freed
+      == any each in receipt.keys[..done] { (old self).charges(each).has(receipt.charge()) }
 
     invariant every other: K {
-      live(stored(@logs.by_key, other), @clock.micros())
+      live(stored(@logs.by_key, other), @limit_of(other).cutoff(@clock))
         == if receipt.keys[..done].has(other) {
-          except_for((old self).charges(other), receipt.charge(@limit_of(other)))
+          except_for((old self).charges(other), receipt.charge())
         } else {
           (old self).charges(other)
         }
     }
 
-    invariant every other: K {
-      are_before(
-        stored(@logs.by_key, other),
-        @next_id,
-        @clock.micros() + @limit_of(other).window.micros(),
-      )
-    }
+    invariant every other: K { are_before(stored(@logs.by_key, other), @next_id, @clock) }
 
-    proof charge_log.except_for_twice((old self).charges(key), receipt.charge(@limit_of(key)))
-    if @logs.refund(key, receipt.charge(@limit_of(key)), @clock.micros()) { has_freed = true }
+    proof charge_log.except_for_twice((old self).charges(key), receipt.charge())
+    if @logs.refund(key, receipt.charge(), @limit_of(key).cutoff(@clock)) { has_freed = true }
   }
 
   has_freed
@@ -192,17 +172,18 @@ pub fn Keeper.earliest_fit(self, keys: [K], weight: Weight, now: Moment) -> Mome
       }
     }
 
+    limit = @limit_of(key)
     prove every time: Moment {
       if time >= start {
-        @used(key, time) == held(stored(@logs.by_key, key), time.micros()) >= 0
+        @used(key, time) == held(stored(@logs.by_key, key), limit.cutoff(time)) >= 0
       }
-    } by {
-      charge_log.held_of_live(stored(@logs.by_key, key), @clock.micros(), time.micros())
     }
 
-    allowed = @limit_of(key).capacity - weight
-    if allowed < 0 { return none }
-    if @logs.by_key.get(key) is some(log) { earliest = log.drained_to(allowed, earliest) }
+    if weight > limit.capacity { return none }
+    if @logs.by_key.get(key) is some(log) {
+      window = limit.window.micros()
+      earliest = log.drained_to(limit.capacity - weight, earliest - window) + window
+    }
   }
 
   Moment.checked_from_micros(earliest)
@@ -212,14 +193,9 @@ pub fn Keeper.earliest_fit(self, keys: [K], weight: Weight, now: Moment) -> Mome
 pub fn Keeper.remaining(self, key: K, now: Moment) -> Weight {
   claim result == @limit_of(key).capacity - @used(key, max(now, @clock))
 
-  proof charge_log.held_of_live(
-    stored(@logs.by_key, key),
-    @clock.micros(),
-    max(now, @clock).micros(),
-  )
-  capacity = @limit_of(key).capacity
-  log = @logs.by_key.get(key) else return capacity
-  Int(capacity - log.held_at(max(now, @clock).micros()))
+  limit = @limit_of(key)
+  log = @logs.by_key.get(key) else return limit.capacity
+  Int(limit.capacity - log.held_at(limit.cutoff(max(now, @clock))))
 }
 
 // Moves the clock up to `now`, and forgets every key that has nothing left in its window. It looks
@@ -228,42 +204,35 @@ pub fn Keeper.remaining(self, key: K, now: Moment) -> Weight {
 pub fn Keeper.sweep(edit self, now: Moment) {
   claim @clock == max(now, old @clock)
   claim every key: K {
-    @charges(key) == live((old self).charges(key), @clock.micros())
+    @charges(key) == live((old self).charges(key), @limit_of(key).cutoff(@clock))
   }
 
   // No idle key is left, and no key stores more than twice the charges that still count.
-  claim every _, log in @logs.by_key { is_compact(log, @clock.micros()) }
-
-  prove every key: K {
-    live(@charges(key), max(now, @clock).micros())
-      == live(stored(@logs.by_key, key), max(now, @clock).micros())
-  } by {
-    charge_log.live_later(stored(@logs.by_key, key), @clock.micros(), max(now, @clock).micros())
-  }
+  claim every key, log in @logs.by_key { is_compact(log, @limit_of(key).cutoff(@clock)) }
 
   @clock = max(now, @clock)
-  @logs.tidy_all(@clock.micros())
+  @logs.tidy_all(key => @limit_of(key).cutoff(@clock))
 }
 
 // Returns how many keys are stored, including idle ones that haven't been cleared yet.
 pub fn Keeper.key_count(self) -> Size { @logs.by_key.size }
 
-// Returns what this admission puts in the log of a key that has this limit. The expiry is added up
-// in microseconds, since a Moment's own sum would stop at the end of its range, and expire early.
-fn Receipt.charge(self, limit: Limit) -> Charge {
-  Charge { id: @id, expires: @at.micros() + limit.window.micros(), weight: @weight }
-}
+internal fn Receipt.charge(self) -> Charge { Charge { id: @id, at: @at.micros(), weight: @weight } }
+
+// Returns the time of the latest charge that has expired by `now`. It's in microseconds, since a
+// Moment's own arithmetic stops at the ends of its range.
+internal fn Limit.cutoff(self, now: Moment) -> Int { now.micros() - @window.micros() }
 
 // The claims are written in these terms.
 
 // The charges that count against a key at the keeper's clock.
 internal spec fn Keeper.charges(self, key: K) -> [Charge] {
-  live(stored(@logs.by_key, key), @clock.micros())
+  live(stored(@logs.by_key, key), @limit_of(key).cutoff(@clock))
 }
 
 // The weight that will still count against a key at a time that's no earlier than the clock.
 internal spec fn Keeper.used(self, key: K, time: Moment) -> Int {
-  held(@charges(key), time.micros())
+  held(@charges(key), @limit_of(key).cutoff(time))
 }
 
 internal spec fn Keeper.fits(self, keys: [K], weight: Int, time: Moment) -> Bool {
@@ -289,6 +258,6 @@ internal spec fn Keeper.never_fits(self, keys: [K], weight: Int, start: Moment) 
   }
 }
 
-spec fn are_before(charges: [Charge], next_id: Int, next_expiry: Int) -> Bool {
-  every charge in charges { charge.id < next_id and charge.expires <= next_expiry }
+spec fn are_before(charges: [Charge], next_id: Int, clock: Moment) -> Bool {
+  every charge in charges { charge.id < next_id and charge.at <= clock.micros() }
 }

@@ -32,12 +32,18 @@ fn main() {
     keeper.admit([:everyone], 1 + rng.below(count), start) is :retry_at(_)
   })
 
+  measure("ask what remains of a full log", _ => {
+    keeper.remaining(:everyone, start + 24h + rng.below(count) * 1ms) > 0
+  })
+
   keeper = Keeper.new(limit_of)
   measure("admit, a new account each time", n => {
     keeper.admit([:account(n)], 1, start + n * 1ms) is :admitted(_)
   })
 
   Console.print("  {keeper.key_count().with_commas()} keys are stored, of which 60,000 are in use")
+  keeper.sweep(keeper.clock)
+  Console.print("  {keeper.key_count().with_commas()} are left after a sweep")
 
   var receipts = List<Receipt<Scope>>()
   for _ in 0..count {

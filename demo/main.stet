@@ -37,4 +37,7 @@ fn main() {
 
   Console.print("refunding bo: {keeper.refund(hotel)}, and again: {keeper.refund(hotel)}")
   _ = pay(edit keeper, "cy", 400, noon + 2h)
+
+  keeper.sweep(noon + 3h)
+  Console.print("keys still in use an hour later: {keeper.key_count()}")
 }

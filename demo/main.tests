@@ -12,5 +12,6 @@ test "the demo pays, refuses and refunds" {
     "2026-01-01T14:00:00.000Z cy $400: refused until 2026-01-02T12:00:00.000Z",
     "refunding bo: true, and again: false",
     "2026-01-01T14:00:00.000Z cy $400: paid, with $100 left on the card",
+    "keys still in use an hour later: 1",
   ]
 }
