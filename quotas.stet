@@ -23,7 +23,7 @@ pub type Decision<K: Key + Copy + Owned> =
 // The record of one admission, for the keeper that made it. `at` is the time that it was charged
 // at, which is later than the supplied time if that had run backwards.
 pub type Receipt<K: Key + Copy + Owned> {
-  id: Int,
+  pub readonly id: Int,  // A keeper numbers its admissions from 0.
   pub readonly keys: List<K>,
   pub readonly weight: Weight,
   pub readonly at: Moment,
@@ -31,7 +31,7 @@ pub type Receipt<K: Key + Copy + Owned> {
 
 // Each key has one limit, which `limit_of` gives, and a log of its own.
 pub type Keeper<K: Key + Copy + Owned> {
-  limit_of: fn(K) -> Limit,
+  pub readonly limit_of: fn(K) -> Limit,
   logs: KeyLogs<K>,
   next_id: Int,
 
@@ -217,11 +217,11 @@ pub fn Keeper.sweep(edit self, now: Moment) {
 // Returns how many keys are stored, including idle ones that haven't been cleared yet.
 pub fn Keeper.key_count(self) -> Size { @logs.by_key.size }
 
-internal fn Receipt.charge(self) -> Charge { Charge { id: @id, at: @at.micros(), weight: @weight } }
+fn Receipt.charge(self) -> Charge { Charge { id: @id, at: @at.micros(), weight: @weight } }
 
 // Returns the time of the latest charge that has expired by `now`. It's in microseconds, since a
 // Moment's own arithmetic stops at the ends of its range.
-internal fn Limit.cutoff(self, now: Moment) -> Int { now.micros() - @window.micros() }
+fn Limit.cutoff(self, now: Moment) -> Int { now.micros() - @window.micros() }
 
 // The claims are written in these terms.
 
