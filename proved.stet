@@ -1,7 +1,7 @@
 // Laws about several calls. This file is only here for its proofs, and users can't import it.
 
 import ./charge_log { Charge, except_for, held, live }
-import ./quotas { Keeper, Limit, Receipt, Weight }
+import ./quotas { Decision, Keeper, Limit, Receipt, Weight }
 
 // A call with any arguments at all: times needn't be in order, and receipts needn't be genuine.
 pub type Call = admit(List<Text>, Weight, Moment) | refund(Receipt<Text>) | sweep(Moment)
@@ -49,6 +49,61 @@ pub fn run_with_ledger(
   }
 
   (keeper, ledger)
+}
+
+// Makes a request, and then the same one at any other time, with nothing in between.
+pub fn request_and_retry(
+  edit keeper: Keeper<Text>,
+  keys: [Text],
+  weight: Weight,
+  now: Moment,
+  retry: Moment,
+) -> (Decision<Text>, Decision<Text>) {
+  // A retry succeeds at the quoted time or later, and fails any earlier.
+  claim if result.0 is :retry_at(quoted) { (result.1 is :admitted(_)) == (retry >= quoted) }
+  claim if result.0 is :never_fits { result.1 is :never_fits }
+
+  prove every time: Moment {
+    if keeper.clock <= time <= now and keeper.fits(keys, weight, time) {
+      keeper.fits(keys, weight, now)
+    }
+  } by {
+    waiting_keeps_room(keeper, keys, weight, time, now)
+  }
+
+  first = keeper.admit(keys, weight, now)
+  second = keeper.admit(keys, weight, retry)
+  (first, second)
+}
+
+// Refunds a receipt, makes any other calls, and then refunds it again.
+pub fn refund_twice(
+  edit keeper: Keeper<Text>,
+  receipt: Receipt<Text>,
+  between: [Call],
+) -> (Bool, Bool) {
+  claim not (result.0 and result.1)
+
+  spec entry = entry_of(receipt)
+  prove every key: Text {
+    if keeper.charges(key).has(entry) { receipt.id < keeper.next_id }
+  }
+
+  first = keeper.refund(receipt)
+  for call in between {
+    invariant if first {
+      receipt.id < keeper.next_id
+        and every key in receipt.keys { not keeper.charges(key).has(entry) }
+    }
+
+    match call {
+      :admit(keys, weight, now) => _ = keeper.admit(keys, weight, now)
+      :refund(other) => _ = keeper.refund(other)
+      :sweep(now) => keeper.sweep(now)
+    }
+  }
+
+  (first, keeper.refund(receipt))
 }
 
 // This doesn't call the keeper's own conversion, so that a slip there would break the proof.
@@ -107,4 +162,26 @@ proof fn refunding_lightens(ledger: [Charge], start: Int, end: Int, refunded: Ch
 
 proof fn refunding_commutes(ledger: [Charge], cutoff: Int, refunded: Charge) {
   claim live(except_for(ledger, refunded), cutoff) == except_for(live(ledger, cutoff), refunded)
+}
+
+proof fn waiting_keeps_room(
+  keeper: Keeper<Text>,
+  keys: [Text],
+  weight: Int,
+  time: Moment,
+  later: Moment,
+) {
+  claim if time <= later and keeper.fits(keys, weight, time) { keeper.fits(keys, weight, later) }
+
+  prove every key in keys {
+    if time <= later { keeper.used(key, later) <= keeper.used(key, time) }
+  } by {
+    spec window = keeper.limit_of(key).window.micros()
+    held_only_falls(keeper.charges(key), time.micros() - window, later.micros() - window)
+  }
+}
+
+proof fn held_only_falls(charges: [Charge], cutoff: Int, later: Int) {
+  require every charge in charges { charge.weight > 0 }
+  claim if cutoff <= later { held(charges, later) <= held(charges, cutoff) }
 }

@@ -33,7 +33,7 @@ pub type Receipt<K: Key + Copy + Owned> {
 pub type Keeper<K: Key + Copy + Owned> {
   pub readonly limit_of: fn(K) -> Limit,
   logs: KeyLogs<K>,
-  next_id: Int,
+  internal readonly next_id: Int,
 
   // The latest time of any admission or sweep. A supplied time that's earlier is taken to be this
   // one, so a clock that runs backwards can't reopen a window.
