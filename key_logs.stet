@@ -13,6 +13,7 @@ pub type KeyLogs<K: Key + Copy + Owned> {
   // The most keys that the map has held since it was last shrunk.
   peak_size: Size,
 }
+  claim @untidied <= @by_key.size
 
 pub fn KeyLogs.new() -> KeyLogs<K> {
   claim every key: K { stored(result.by_key, key).size == 0 }
@@ -64,7 +65,8 @@ pub fn KeyLogs.refund(edit self, key: K, charge: Charge, cutoff: Int) -> Bool {
 pub fn KeyLogs.tidy_next(edit self, count: Int, cutoff_of: fn(K) -> Int) {
   claim drops_only_dead(old @by_key, @by_key, cutoff_of)
 
-  for _ in 0..min(count, @by_key.size) {
+  for done in 0..min(count, @by_key.size) {
+    invariant @untidied <= @by_key.size and @by_key.size >= old @by_key.size - done
     invariant drops_only_dead(old @by_key, @by_key, cutoff_of)
 
     if @untidied == 0 { @untidied = @by_key.size }

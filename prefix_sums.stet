@@ -1,6 +1,8 @@
 // A growing list of amounts that can add up any prefix, find where the running total reaches a
 // target, and lower an amount, each in logarithmic time. It's a Fenwick tree.
 
+part proofs/prefix_sums
+
 // Subtotal i is the sum of the amounts from `span_start(i)` up to and including i. The sums are
 // 128 bits wide, so no list that fits in memory can overflow them.
 pub type PrefixSums {
@@ -10,6 +12,7 @@ pub type PrefixSums {
 }
   claim @subtotals.size == @amounts.size and @total == @amounts.sum()
   claim every i in 0..@subtotals.size { @subtotals[i] == span_sum(@amounts, i) }
+  claim every amount in @amounts { amount >= 0 }
 
 pub fn PrefixSums.new() -> PrefixSums {
   claim result.amounts.size == 0
@@ -30,6 +33,8 @@ pub fn PrefixSums.push(edit self, amount: Int) {
     invariant subtotal == amount + @amounts.sum() - sum_before(@amounts, start)
 
     proof children_tile_span(index, start - 1)
+    proof sums_are_small(@amounts, span_start(start - 1))
+    proof sums_are_small(@amounts, index)
     subtotal += @subtotals[start - 1]
     start = span_start(start - 1)
   }
@@ -70,6 +75,8 @@ pub fn PrefixSums.sum_of_first(self, count: Size) -> i128 {
   while end > 0 {
     invariant 0 <= end <= count and sum + sum_before(@amounts, end) == sum_before(@amounts, count)
 
+    proof sums_are_small(@amounts, span_start(end - 1))
+    proof sums_are_small(@amounts, count)
     sum += @subtotals[end - 1]
     end = span_start(end - 1)
   }
@@ -92,6 +99,7 @@ pub fn PrefixSums.index_reaching(self, target: i128) -> Size {
     proof aligned_span(index, level)
     next = index + (1 << level)
     if next <= @subtotals.size and @subtotals[next - 1] < missing {
+      proof sums_are_small(@amounts, next)
       missing -= @subtotals[next - 1]
       index = next
     }
@@ -110,24 +118,4 @@ spec fn sum_before(amounts: [Int], end: Int) -> Int { amounts[..end].sum() }
 
 spec fn span_sum(amounts: [Int], index: Int) -> Int {
   sum_before(amounts, index + 1) - sum_before(amounts, span_start(index))
-}
-
-// A span's children end just before its last index, and follow each other back to its start.
-proof fn children_tile_span(parent: Size, child: Size) {
-  require next_covering(child) == parent
-  claim span_start(parent) <= span_start(child) <= child
-  claim span_start(child) == span_start(parent) or next_covering(span_start(child) - 1) == parent
-}
-
-proof fn next_covering_skips_none(index: Size) {
-  require index < 1 << 48
-  claim index < next_covering(index) < 1 << 49
-  claim span_start(next_covering(index)) <= span_start(index)
-  claim every i in index + 1..next_covering(index) { span_start(i) > index }
-}
-
-proof fn aligned_span(index: Size, level: Int) {
-  require 0 <= level < 50, index <= 1 << 48, index & ((1 << (level + 1)) - 1) == 0
-  claim span_start(index + (1 << level) - 1) == index
-  claim index & ((1 << level) - 1) == 0 and (index + (1 << level)) & ((1 << level) - 1) == 0
 }

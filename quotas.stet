@@ -5,6 +5,9 @@
 
 pub module
 
+// A server may call a keeper from a shared edit, where a panic would end the whole process.
+must only panic explicitly
+
 import ./charge_log { Charge, except_for, held, live }
 import ./key_logs { KeyLogs, is_compact, stored }
 
@@ -195,7 +198,8 @@ pub fn Keeper.remaining(self, key: K, now: Moment) -> Weight {
 
   limit = @limit_of(key)
   log = @logs.by_key.get(key) else return limit.capacity
-  Int(limit.capacity - log.held_at(limit.cutoff(max(now, @clock))))
+  room = limit.capacity - log.held_at(limit.cutoff(max(now, @clock)))
+  Weight.of(room) else panic("a key never holds more than its capacity")
 }
 
 // Moves the clock up to `now`, and forgets every key that has nothing left in its window. It looks
