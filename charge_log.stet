@@ -45,7 +45,6 @@ pub fn ChargeLog.refund(edit self, charge: Charge, cutoff: Int) -> Bool {
   claim live(@charges, cutoff) == except_for(live(old @charges, cutoff), charge)
   claim adds_nothing(old @charges, @charges)
 
-  proof live_members(@charges, cutoff)
   if charge.weight <= 0 or charge.at <= cutoff { return false }
   index = @charges.partition_point(other => other.id < charge.id)
   if @charges.get(index) != charge { return false }
@@ -87,8 +86,6 @@ pub fn ChargeLog.held_at(self, cutoff: Int) -> i128 {
   claim result == held(@charges, cutoff)
 
   expired = @charges.partition_point(charge => charge.at <= cutoff)
-  proof held_is_at_least(@charges, expired, cutoff)
-  proof held_is_at_most(@charges, expired, cutoff)
   @sums.total - @sums.sum_of_first(expired)
 }
 
@@ -103,10 +100,6 @@ pub fn ChargeLog.drained_to(self, allowed: Int, cutoff: Int) -> Int {
   // Charges expire in order, so the wait is for the one that completes the excess. That may have
   // expired already.
   excess = @sums.total - allowed
-  prove every other: Int { held(@charges, other) <= @sums.total } by {
-    held_is_at_most(@charges, 0, other)
-  }
-
   if excess <= 0 { return cutoff }
   index = @sums.index_reaching(excess)
   prove every other: Int {

@@ -67,7 +67,6 @@ pub fn KeyLogs.tidy_next(edit self, count: Int, cutoff_of: fn(K) -> Int) {
 
   for done in 0..min(count, @by_key.size) {
     invariant @untidied <= @by_key.size and @by_key.size >= old @by_key.size - done
-    invariant drops_only_dead(old @by_key, @by_key, cutoff_of)
 
     if @untidied == 0 { @untidied = @by_key.size }
     @untidied -= 1
@@ -81,15 +80,7 @@ pub fn KeyLogs.tidy_all(edit self, cutoff_of: fn(K) -> Int) {
   claim drops_only_dead(old @by_key, @by_key, cutoff_of)
   claim every key, log in @by_key { is_compact(log, cutoff_of(key)) }
 
-  for position in reverse 0..@by_key.size {
-    invariant drops_only_dead(old @by_key, @by_key, cutoff_of)
-    invariant position <= @by_key.size
-    invariant every i in position..@by_key.size {
-      is_compact(@by_key.value_at(i), cutoff_of(@by_key.key_at(i)))
-    }
-
-    tidy_at(edit @by_key, position, cutoff_of)
-  }
+  for position in reverse 0..@by_key.size { tidy_at(edit @by_key, position, cutoff_of) }
 
   @untidied = 0
   @release_spare_room()

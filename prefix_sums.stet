@@ -75,8 +75,6 @@ pub fn PrefixSums.sum_of_first(self, count: Size) -> i128 {
   while end > 0 {
     invariant 0 <= end <= count and sum + sum_before(@amounts, end) == sum_before(@amounts, count)
 
-    proof sums_are_small(@amounts, span_start(end - 1))
-    proof sums_are_small(@amounts, count)
     sum += @subtotals[end - 1]
     end = span_start(end - 1)
   }
@@ -92,6 +90,7 @@ pub fn PrefixSums.index_reaching(self, target: i128) -> Size {
 
   var index = 0, missing = target
   for level in reverse 0..@subtotals.size.bit_width() {
+    // The index is a multiple of the step, so one subtotal covers the whole of the next step.
     invariant 0 <= index <= @amounts.size and index & ((1 << level) - 1) == 0
     invariant 0 < missing and missing == target - sum_before(@amounts, index)
     invariant target <= sum_before(@amounts, min(index + (1 << level), @amounts.size))
@@ -99,7 +98,6 @@ pub fn PrefixSums.index_reaching(self, target: i128) -> Size {
     proof aligned_span(index, level)
     next = index + (1 << level)
     if next <= @subtotals.size and @subtotals[next - 1] < missing {
-      proof sums_are_small(@amounts, next)
       missing -= @subtotals[next - 1]
       index = next
     }

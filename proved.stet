@@ -67,8 +67,6 @@ pub fn request_and_retry(
     if keeper.clock <= time <= now and keeper.fits(keys, weight, time) {
       keeper.fits(keys, weight, now)
     }
-  } by {
-    waiting_keeps_room(keeper, keys, weight, time, now)
   }
 
   first = keeper.admit(keys, weight, now)
@@ -129,59 +127,13 @@ proof fn admitting_stays_within(ledger: [Charge], limit: Limit, next: Charge) {
   require is_within(ledger, limit), every charge in ledger { charge.weight > 0 }
   require held(ledger, next.at - limit.window.micros()) + next.weight <= limit.capacity
   claim is_within(ledger + [next], limit)
-
-  prove every start: Int {
-    weight_between(ledger + [next], start, start + limit.window.micros()) <= limit.capacity
-  } by {
-    window_is_held(ledger, start, start + limit.window.micros(), next.at - limit.window.micros())
-  }
-}
-
-proof fn window_is_held(ledger: [Charge], start: Int, end: Int, cutoff: Int) {
-  require every charge in ledger { charge.weight > 0 }
-  claim if cutoff < start { weight_between(ledger, start, end) <= held(ledger, cutoff) }
 }
 
 proof fn refunding_stays_within(ledger: [Charge], limit: Limit, refunded: Charge) {
   require is_within(ledger, limit), every charge in ledger { charge.weight > 0 }
   claim is_within(except_for(ledger, refunded), limit)
-
-  prove every start: Int {
-    weight_between(except_for(ledger, refunded), start, start + limit.window.micros())
-      <= limit.capacity
-  } by {
-    refunding_lightens(ledger, start, start + limit.window.micros(), refunded)
-  }
-}
-
-proof fn refunding_lightens(ledger: [Charge], start: Int, end: Int, refunded: Charge) {
-  require every charge in ledger { charge.weight > 0 }
-  claim weight_between(except_for(ledger, refunded), start, end)
-    <= weight_between(ledger, start, end)
 }
 
 proof fn refunding_commutes(ledger: [Charge], cutoff: Int, refunded: Charge) {
   claim live(except_for(ledger, refunded), cutoff) == except_for(live(ledger, cutoff), refunded)
-}
-
-proof fn waiting_keeps_room(
-  keeper: Keeper<Text>,
-  keys: [Text],
-  weight: Int,
-  time: Moment,
-  later: Moment,
-) {
-  claim if time <= later and keeper.fits(keys, weight, time) { keeper.fits(keys, weight, later) }
-
-  prove every key in keys {
-    if time <= later { keeper.used(key, later) <= keeper.used(key, time) }
-  } by {
-    spec window = keeper.limit_of(key).window.micros()
-    held_only_falls(keeper.charges(key), time.micros() - window, later.micros() - window)
-  }
-}
-
-proof fn held_only_falls(charges: [Charge], cutoff: Int, later: Int) {
-  require every charge in charges { charge.weight > 0 }
-  claim if cutoff <= later { held(charges, later) <= held(charges, cutoff) }
 }

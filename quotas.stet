@@ -146,8 +146,6 @@ pub fn Keeper.refund(edit self, receipt: Receipt<K>) -> Bool {
         }
     }
 
-    invariant every other: K { are_before(stored(@logs.by_key, other), @next_id, @clock) }
-
     proof charge_log.except_for_twice((old self).charges(key), receipt.charge())
     if @logs.refund(key, receipt.charge(), @limit_of(key).cutoff(@clock)) { has_freed = true }
   }

@@ -22,15 +22,9 @@ proof fn clearing_removes_one(charges: [Charge], index: Int, cutoff: Int) {
   rest = charges[..charges.size - 1]
   if index < rest.size {
     clearing_removes_one(rest, index, cutoff)
-    prove charges.with_item_at(index, Charge { ..charges[index], weight: 0 })
-      == rest.with_item_at(index, Charge { ..charges[index], weight: 0 }) + [charges[rest.size]]
   } else {
-    prove charges.with_item_at(index, Charge { ..charges[index], weight: 0 })
-      == rest + [Charge { ..charges[index], weight: 0 }]
     prove except_for(live(rest, cutoff), charges[index]) == live(rest, cutoff)
   }
-
-  prove charges == rest + [charges[rest.size]]
 }
 
 // Nothing from `first` on has expired, so only the refunded ones among those are dead.
