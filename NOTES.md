@@ -11,3 +11,10 @@
 4. If nothing else happens, a retry at the quoted time succeeds, and any earlier one fails.
 5. A receipt gives back its own weight, once, and never anyone else's.
 6. Memory follows the admissions that are still inside their windows, and not all the keys that were ever seen.
+
+## Other rules
+- A key that's listed twice in one request is charged once.
+- A request with a weight of 0, or with no keys, is always admitted. It moves the clock and stores nothing, so refunding it returns false.
+- A capacity of 0 blocks a key: any positive weight never fits.
+- A request that would first fit after the last Moment, about 18,000 years from 1970, never fits.
+- A late refund frees the limits whose windows still hold the admission, and returns true if there was one.
