@@ -7,18 +7,23 @@ part proofs/charge_log
 
 import ./prefix_sums { PrefixSums }
 
-// One admission's weight, and when it was admitted.
-pub data Charge { id: Int, at: Int, weight: Int }
+// One admission's weight, and when it was admitted. Two keepers can give out the same id at the
+// same time, so a charge also has all the keys of its admission, for a receipt to match.
+pub data Charge<K: Key + Copy + Owned> { id: Int, at: Int, weight: Int, keys: Frozen<List<K>> }
 
 // `sums` has the charges' weights, in the same order. A refunded charge keeps its place, with a
 // weight of 0, so that the later ones needn't move.
-pub type ChargeLog { pub readonly charges: List<Charge>, sums: PrefixSums, refunded_count: Size }
+pub type ChargeLog<K: Key + Copy + Owned> {
+  pub readonly charges: List<Charge<K>>,
+  sums: PrefixSums,
+  refunded_count: Size,
+}
   claim @sums.amounts == @charges.map(charge => charge.weight)
   claim @refunded_count == @charges.count(charge => charge.weight == 0)
   claim every charge in @charges { charge.weight >= 0 }
   claim is_in_order(@charges)
 
-pub fn ChargeLog.new() -> ChargeLog {
+pub fn ChargeLog.new() -> ChargeLog<K> {
   claim result.charges.size == 0
 
   ChargeLog { charges: [], sums: PrefixSums.new(), refunded_count: 0 }
@@ -29,18 +34,18 @@ pub fn ChargeLog.stored_count(self) -> Size { @charges.size }
 
 // Adds a charge, whose id and time can't be less than any earlier one's. If the log already has
 // that id it does nothing, so a request that names a key twice is charged once.
-pub fn ChargeLog.add(edit self, charge: Charge) {
+pub fn ChargeLog.add(edit self, take charge: Charge<K>) {
   proved require can_follow(@charges, charge)
   claim @charges == if (old @charges).has(charge) { old @charges } else { old @charges + [charge] }
 
   if @charges.last()?.id == charge.id { return }
-  @charges.push(charge)
   @sums.push(charge.weight)
+  @charges.push(charge)
 }
 
 // Takes a charge back, and returns whether it was still counting. The whole charge has to
 // match, so one that's been refunded already isn't found.
-pub fn ChargeLog.refund(edit self, charge: Charge, cutoff: Int) -> Bool {
+pub fn ChargeLog.refund(edit self, charge: Charge<K>, cutoff: Int) -> Bool {
   claim result == live(old @charges, cutoff).has(charge)
   claim live(@charges, cutoff) == except_for(live(old @charges, cutoff), charge)
   claim adds_nothing(old @charges, @charges)
@@ -69,7 +74,10 @@ pub fn ChargeLog.tidy(edit self, cutoff: Int) {
     return
   }
 
-  kept = @charges.filter(each => each.weight > 0 and each.at > cutoff)
+  // This is done in place, since a copy of a charge has to update its keys' reference count.
+  var kept = replace(edit @charges, [])
+  kept.retain(each => each.weight > 0 and each.at > cutoff)
+  kept.shrink_to_fit()
   var sums = PrefixSums.new()
   for done, each in kept {
     invariant sums.amounts == kept[..done].map(charge => charge.weight)
@@ -115,34 +123,39 @@ pub fn ChargeLog.drained_to(self, allowed: Int, cutoff: Int) -> Int {
 // The claims are written in these terms.
 
 // The charges that still count.
-pub spec fn live(charges: [Charge], cutoff: Int) -> [Charge] {
+pub spec fn live<K: Key + Copy + Owned>(charges: [Charge<K>], cutoff: Int) -> [Charge<K>] {
   charges.filter(charge => charge.weight > 0 and charge.at > cutoff)
 }
 
 // The weight that still counts.
-pub spec fn held(charges: [Charge], cutoff: Int) -> Int {
+pub spec fn held<K: Key + Copy + Owned>(charges: [Charge<K>], cutoff: Int) -> Int {
   charges.sum(charge => if charge.at > cutoff { charge.weight } else { 0 })
 }
 
-pub spec fn except_for(charges: [Charge], removed: Charge) -> [Charge] {
+pub spec fn except_for<K: Key + Copy + Owned>(
+  charges: [Charge<K>],
+  removed: Charge<K>,
+) -> [Charge<K>] {
   charges.filter(charge => charge != removed)
 }
 
 // Whether the log stays in order if it's given this charge.
-pub spec fn can_follow(charges: [Charge], next: Charge) -> Bool {
+pub spec fn can_follow<K: Key + Copy + Owned>(charges: [Charge<K>], next: Charge<K>) -> Bool {
   next.weight > 0 and every charge in charges { charge == next or is_before(charge, next) }
 }
 
 // Whether each charge that's in `after` was in `before`, though perhaps with another weight.
-pub spec fn adds_nothing(before: [Charge], after: [Charge]) -> Bool {
+pub spec fn adds_nothing<K: Key + Copy + Owned>(before: [Charge<K>], after: [Charge<K>]) -> Bool {
   every charge in after {
     any earlier in before { earlier.id == charge.id and earlier.at == charge.at }
   }
 }
 
-spec fn is_before(a: Charge, b: Charge) -> Bool { a.id < b.id and a.at <= b.at }
+spec fn is_before<K: Key + Copy + Owned>(a: Charge<K>, b: Charge<K>) -> Bool {
+  a.id < b.id and a.at <= b.at
+}
 
-spec fn is_in_order(charges: [Charge]) -> Bool {
+spec fn is_in_order<K: Key + Copy + Owned>(charges: [Charge<K>]) -> Bool {
   every j in 0..charges.size {
     every i in 0..j { is_before(charges[i], charges[j]) }
   }

@@ -1,7 +1,11 @@
+fn charge_of(id: Int, at: Int, weight: Int) -> Charge<Int> {
+  Charge { id, at, weight, keys: Frozen.of(List.filled(1, 0)) }
+}
+
 // Returns a log whose charges have ids from 0, and these times and weights.
-fn log_of(charges: [(Int, Int)]) -> ChargeLog {
-  var log = ChargeLog.new()
-  for id, (at, weight) in charges { log.add(Charge { id, at, weight }) }
+fn log_of(charges: [(Int, Int)]) -> ChargeLog<Int> {
+  var log = ChargeLog<Int>.new()
+  for id, (at, weight) in charges { log.add(charge_of(id, at, weight)) }
   log
 }
 
@@ -14,18 +18,18 @@ test "a log drains as soon as enough has expired, and never in the past" {
   log = log_of([(10, 1), (20, 2), (20, 4), (30, 8)])
   expect [15, 14, 13, 8, 7, 0].map(allowed => log.drained_to(allowed, 5)) == [5, 10, 20, 20, 30, 30]
   expect log.drained_to(8, 25) == 25
-  expect ChargeLog.new().drained_to(0, 5) == 5
+  expect ChargeLog<Int>.new().drained_to(0, 5) == 5
 }
 
 test "a charge that's added twice counts once" {
   var log = log_of([(10, 3)])
-  log.add(Charge { id: 0, at: 10, weight: 3 })
+  log.add(charge_of(0, 10, 3))
   expect log.held_at(0) == 3
 }
 
 test "a refunded charge is neither held nor waited for" {
   var log = log_of([(10, 1), (20, 2), (30, 4)])
-  expect log.refund(Charge { id: 1, at: 20, weight: 2 }, 5)
+  expect log.refund(charge_of(1, 20, 2), 5)
   expect log.held_at(5) == 5 and log.drained_to(3, 5) == 30
 }
 
@@ -33,7 +37,7 @@ test "tidying waits until over half of the log may be dead" {
   var log = log_of([(10, 1), (20, 2), (30, 4), (40, 8)])
   log.tidy(20)
   expect log.stored_count() == 4
-  expect log.refund(Charge { id: 3, at: 40, weight: 8 }, 20)
+  expect log.refund(charge_of(3, 40, 8), 20)
   log.tidy(20)
   expect log.stored_count() == 1 and log.held_at(20) == 4
 }

@@ -4,7 +4,7 @@
 import ./charge_log { Charge, ChargeLog, adds_nothing, can_follow, except_for, live }
 
 pub type KeyLogs<K: Key + Copy + Owned> {
-  pub readonly by_key: Map<K, ChargeLog>,
+  pub readonly by_key: Map<K, ChargeLog<K>>,
 
   // The positions below this one are still to be tidied in this round. A round goes downward, so
   // the last entry, which a removal moves into the gap, is never one that's still waiting.
@@ -21,7 +21,7 @@ pub fn KeyLogs.new() -> KeyLogs<K> {
   KeyLogs { by_key: Map(), untidied: 0, peak_size: 0 }
 }
 
-pub fn KeyLogs.add(edit self, key: K, charge: Charge, cutoff: Int) {
+pub fn KeyLogs.add(edit self, key: K, take charge: Charge<K>, cutoff: Int) {
   spec before = stored(old @by_key, key)
 
   proved require can_follow(before, charge) and charge.at > cutoff
@@ -44,8 +44,23 @@ pub fn KeyLogs.add(edit self, key: K, charge: Charge, cutoff: Int) {
   @peak_size = max(@peak_size, @by_key.size)
 }
 
+// Returns these keys in the form that a charge holds. A client tends to name the same ones each
+// time, so this reuses the list of the first key's latest charge if it can, which saves time and
+// memory.
+pub fn KeyLogs.share(self, keys: [K]) -> Frozen<List<K>> {
+  claim result.value == keys
+
+  if keys.first() is some(key)
+      and @by_key.get(key)?.charges.last() is some(latest)
+      and latest.keys.value == keys {
+    return latest.keys
+  }
+
+  Frozen.of(copy keys)
+}
+
 // Returns whether the charge was still counting against the key.
-pub fn KeyLogs.refund(edit self, key: K, charge: Charge, cutoff: Int) -> Bool {
+pub fn KeyLogs.refund(edit self, key: K, charge: Charge<K>, cutoff: Int) -> Bool {
   spec before = stored(old @by_key, key)
 
   claim result == live(before, cutoff).has(charge)
@@ -88,7 +103,7 @@ pub fn KeyLogs.tidy_all(edit self, cutoff_of: fn(K) -> Int) {
 
 // Tidies one log, and removes its key if that empties it.
 fn tidy_at<K: Key + Copy + Owned>(
-  edit by_key: Map<K, ChargeLog>,
+  edit by_key: Map<K, ChargeLog<K>>,
   position: Size,
   cutoff_of: fn(K) -> Int,
 ) {
@@ -116,13 +131,13 @@ fn KeyLogs.release_spare_room(edit self) {
 }
 
 // The charges that are stored for a key, whether or not they still count.
-pub spec fn stored<K: Key + Copy + Owned>(by_key: Map<K, ChargeLog>, key: K) -> [Charge] {
+pub spec fn stored<K: Key + Copy + Owned>(by_key: Map<K, ChargeLog<K>>, key: K) -> [Charge<K>] {
   if by_key.get(key) is some(log) { log.charges } else { [] }
 }
 
 pub spec fn drops_only_dead<K: Key + Copy + Owned>(
-  before: Map<K, ChargeLog>,
-  after: Map<K, ChargeLog>,
+  before: Map<K, ChargeLog<K>>,
+  after: Map<K, ChargeLog<K>>,
   cutoff_of: fn(K) -> Int,
 ) -> Bool {
   every key: K {
@@ -132,6 +147,6 @@ pub spec fn drops_only_dead<K: Key + Copy + Owned>(
 }
 
 // Whether a log isn't empty, and at least half of its charges still count.
-pub spec fn is_compact(log: ChargeLog, cutoff: Int) -> Bool {
+pub spec fn is_compact<K: Key + Copy + Owned>(log: ChargeLog<K>, cutoff: Int) -> Bool {
   0 < log.charges.size <= 2 * live(log.charges, cutoff).size
 }

@@ -12,7 +12,7 @@ pub fn run_with_ledger(
   take limit_of: fn(Text) -> Limit,
   calls: [Call],
   key: Text,
-) -> (Keeper<Text>, List<Charge>) {
+) -> (Keeper<Text>, List<Charge<Text>>) {
   spec limit = (old limit_of)(key)
 
   // No window, wherever it starts, holds more than the limit allows.
@@ -21,7 +21,7 @@ pub fn run_with_ledger(
   // The keeper counts just what the ledger has in the current window.
   claim agree(result.0, key, result.1, limit)
 
-  var keeper = Keeper.new(limit_of), ledger = List<Charge>()
+  var keeper = Keeper.new(limit_of), ledger = List<Charge<Text>>()
   for call in calls {
     invariant identical(keeper.limit_of, old limit_of)
     invariant every charge in ledger { charge.weight > 0 }
@@ -105,35 +105,40 @@ pub fn refund_twice(
 }
 
 // This doesn't call the keeper's own conversion, so that a slip there would break the proof.
-fn entry_of(receipt: Receipt<Text>) -> Charge {
-  Charge { id: receipt.id, at: receipt.at.micros(), weight: receipt.weight }
+fn entry_of(receipt: Receipt<Text>) -> Charge<Text> {
+  Charge {
+    id: receipt.id,
+    at: receipt.at.micros(),
+    weight: receipt.weight,
+    keys: Frozen.of(receipt.keys),
+  }
 }
 
-spec fn weight_between(ledger: [Charge], start: Int, end: Int) -> Int {
+spec fn weight_between(ledger: [Charge<Text>], start: Int, end: Int) -> Int {
   ledger.sum(charge => if start <= charge.at < end { charge.weight } else { 0 })
 }
 
-spec fn is_within(ledger: [Charge], limit: Limit) -> Bool {
+spec fn is_within(ledger: [Charge<Text>], limit: Limit) -> Bool {
   every start: Int {
     weight_between(ledger, start, start + limit.window.micros()) <= limit.capacity
   }
 }
 
-spec fn agree(keeper: Keeper<Text>, key: Text, ledger: [Charge], limit: Limit) -> Bool {
+spec fn agree(keeper: Keeper<Text>, key: Text, ledger: [Charge<Text>], limit: Limit) -> Bool {
   keeper.charges(key) == live(ledger, keeper.clock.micros() - limit.window.micros())
 }
 
-proof fn admitting_stays_within(ledger: [Charge], limit: Limit, next: Charge) {
+proof fn admitting_stays_within(ledger: [Charge<Text>], limit: Limit, next: Charge<Text>) {
   require is_within(ledger, limit), every charge in ledger { charge.weight > 0 }
   require held(ledger, next.at - limit.window.micros()) + next.weight <= limit.capacity
   claim is_within(ledger + [next], limit)
 }
 
-proof fn refunding_stays_within(ledger: [Charge], limit: Limit, refunded: Charge) {
+proof fn refunding_stays_within(ledger: [Charge<Text>], limit: Limit, refunded: Charge<Text>) {
   require is_within(ledger, limit), every charge in ledger { charge.weight > 0 }
   claim is_within(except_for(ledger, refunded), limit)
 }
 
-proof fn refunding_commutes(ledger: [Charge], cutoff: Int, refunded: Charge) {
+proof fn refunding_commutes(ledger: [Charge<Text>], cutoff: Int, refunded: Charge<Text>) {
   claim live(except_for(ledger, refunded), cutoff) == except_for(live(ledger, cutoff), refunded)
 }

@@ -30,7 +30,13 @@ pub type Receipt<K: Key + Copy + Owned> {
   pub readonly keys: List<K>,
   pub readonly weight: Weight,
   pub readonly at: Moment,
+
+  // The copy of the keys that the logs hold. It's compared with theirs in constant time.
+  shared_keys: Frozen<List<K>>,
 }
+  claim @shared_keys.value == @keys
+
+Receipt is Equal
 
 // Each key has one limit, which `limit_of` gives, and a log of its own.
 pub type Keeper<K: Key + Copy + Owned> {
@@ -91,7 +97,7 @@ pub fn Keeper.admit(edit self, keys: [K], weight: Weight, now: Moment) -> Decisi
   at = @earliest_fit(keys, weight, now) else return :never_fits
   if at > max(now, @clock) { return :retry_at(at) }
 
-  receipt = Receipt { id: @next_id, keys, weight, at }
+  receipt = Receipt { id: @next_id, keys, weight, at, shared_keys: @logs.share(keys) }
   @next_id += 1
   @clock = at
   if weight > 0 {
@@ -116,8 +122,8 @@ pub fn Keeper.admit(edit self, keys: [K], weight: Weight, now: Moment) -> Decisi
 }
 
 // Gives an admission's weight back to all of its keys, and returns whether that freed any. It's
-// false if the receipt has been refunded already, had no weight or no keys, or had left all of its
-// windows by the keeper's clock.
+// false if the receipt isn't one that this keeper gave out, has been refunded already, had no
+// weight or no keys, or had left all of its windows by the keeper's clock.
 pub fn Keeper.refund(edit self, receipt: Receipt<K>) -> Bool {
   claim result == any key in receipt.keys { (old self).charges(key).has(receipt.charge()) }
   claim @clock == old @clock
@@ -219,7 +225,9 @@ pub fn Keeper.sweep(edit self, now: Moment) {
 // Returns how many keys are stored, including idle ones that haven't been cleared yet.
 pub fn Keeper.key_count(self) -> Size { @logs.by_key.size }
 
-fn Receipt.charge(self) -> Charge { Charge { id: @id, at: @at.micros(), weight: @weight } }
+fn Receipt.charge(self) -> Charge<K> {
+  Charge { id: @id, at: @at.micros(), weight: @weight, keys: @shared_keys }
+}
 
 // Returns the time of the latest charge that has expired by `now`. It's in microseconds, since a
 // Moment's own arithmetic stops at the ends of its range.
@@ -228,7 +236,7 @@ fn Limit.cutoff(self, now: Moment) -> Int { now.micros() - @window.micros() }
 // The claims are written in these terms.
 
 // The charges that count against a key at the keeper's clock.
-internal spec fn Keeper.charges(self, key: K) -> [Charge] {
+internal spec fn Keeper.charges(self, key: K) -> [Charge<K>] {
   live(stored(@logs.by_key, key), @limit_of(key).cutoff(@clock))
 }
 
@@ -260,6 +268,10 @@ internal spec fn Keeper.never_fits(self, keys: [K], weight: Int, start: Moment) 
   }
 }
 
-spec fn are_before(charges: [Charge], next_id: Int, clock: Moment) -> Bool {
+spec fn are_before<K: Key + Copy + Owned>(
+  charges: [Charge<K>],
+  next_id: Int,
+  clock: Moment,
+) -> Bool {
   every charge in charges { charge.id < next_id and charge.at <= clock.micros() }
 }

@@ -144,6 +144,40 @@ test "another keeper's receipt doesn't refund a different admission that has its
   expect not keeper.refund(other.spend(ann, 5, at(1s)))
 }
 
+test "another keeper's receipt doesn't refund an admission that only differs in its keys" {
+  var keeper = new_keeper(), other = new_keeper()
+  own = keeper.spend(bo, 10, at(0s))
+  foreign = other.spend(each(ann, [:everyone], bo + ann), 10, at(0s))
+
+  // After a minute the accounts' logs are gone, so only the overall log can tell them apart.
+  now = at(each(0s, 1m))
+  keeper.sweep(now)
+  expect not keeper.refund(foreign)
+  expect keeper.remaining(:everyone, now) == 15
+  expect keeper.refund(own)
+}
+
+test "a copy of a keeper honors the receipts from before it was made, and not later ones" {
+  var keeper = new_keeper()
+  earlier = keeper.spend(ann, 1, at(0s))
+  var copied = copy keeper
+  later = keeper.spend(ann, 5, at(0s))
+  _ = copied.spend(bo, 5, at(0s))
+  expect not copied.refund(later)
+  expect copied.refund(earlier)
+  expect copied.remaining(:everyone, at(0s)) == 20
+}
+
+test "a receipt that's equal to one of the keeper's own is the same receipt, and is refunded once" {
+  var keeper = new_keeper(), other = new_keeper()
+  own = keeper.spend(ann, 5, at(0s))
+  _ = keeper.spend(ann, 5, at(0s))
+  twin = other.spend(ann, 5, at(0s))
+  expect twin == own
+  expect keeper.refund(twin) and not keeper.refund(own)
+  expect ann.map(key => keeper.remaining(key, at(0s))) == [5, 20]
+}
+
 fn Keeper.stored_count(self) -> Int {
   var count = 0
   for _, log in @logs.by_key { count += log.stored_count() }

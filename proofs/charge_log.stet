@@ -2,19 +2,23 @@
 
 part of charge_log
 
-pub proof fn live_members(charges: [Charge], cutoff: Int) {
-  claim every charge: Charge {
+pub proof fn live_members<K: Key + Copy + Owned>(charges: [Charge<K>], cutoff: Int) {
+  claim every charge: Charge<K> {
     live(charges, cutoff).has(charge)
       == (charges.has(charge) and charge.weight > 0 and charge.at > cutoff)
   }
 }
 
-proof fn live_is_in_order(charges: [Charge], cutoff: Int) {
+proof fn live_is_in_order<K: Key + Copy + Owned>(charges: [Charge<K>], cutoff: Int) {
   require is_in_order(charges)
   claim is_in_order(live(charges, cutoff))
 }
 
-proof fn clearing_removes_one(charges: [Charge], index: Int, cutoff: Int) {
+proof fn clearing_removes_one<K: Key + Copy + Owned>(
+  charges: [Charge<K>],
+  index: Int,
+  cutoff: Int,
+) {
   require is_in_order(charges), 0 <= index < charges.size
   claim live(charges.with_item_at(index, Charge { ..charges[index], weight: 0 }), cutoff)
     == except_for(live(charges, cutoff), charges[index])
@@ -28,45 +32,45 @@ proof fn clearing_removes_one(charges: [Charge], index: Int, cutoff: Int) {
 }
 
 // Nothing from `first` on has expired, so only the refunded ones among those are dead.
-proof fn few_are_dead(charges: [Charge], first: Int, cutoff: Int) {
+proof fn few_are_dead<K: Key + Copy + Owned>(charges: [Charge<K>], first: Int, cutoff: Int) {
   require 0 <= first <= charges.size, every charge in charges { charge.weight >= 0 }
   require every i in first..charges.size { charges[i].at > cutoff }
   claim live(charges, cutoff).size
     >= charges.size - first - charges.count(charge => charge.weight == 0)
 }
 
-spec fn weight_from(charges: [Charge], first: Int) -> Int {
+spec fn weight_from<K: Key + Copy + Owned>(charges: [Charge<K>], first: Int) -> Int {
   weights = charges.map(charge => charge.weight)
   weights.sum() - weights[..first].sum()
 }
 
-proof fn held_is_at_least(charges: [Charge], first: Int, cutoff: Int) {
+proof fn held_is_at_least<K: Key + Copy + Owned>(charges: [Charge<K>], first: Int, cutoff: Int) {
   require 0 <= first <= charges.size, every charge in charges { charge.weight >= 0 }
   claim if every i in first..charges.size { charges[i].at > cutoff } {
     held(charges, cutoff) >= weight_from(charges, first)
   }
 }
 
-proof fn held_is_at_most(charges: [Charge], first: Int, cutoff: Int) {
+proof fn held_is_at_most<K: Key + Copy + Owned>(charges: [Charge<K>], first: Int, cutoff: Int) {
   require 0 <= first <= charges.size, every charge in charges { charge.weight >= 0 }
   claim if every i in 0..first { charges[i].at <= cutoff } {
     held(charges, cutoff) <= weight_from(charges, first)
   }
 }
 
-pub proof fn live_later(charges: [Charge], cutoff: Int, later: Int) {
+pub proof fn live_later<K: Key + Copy + Owned>(charges: [Charge<K>], cutoff: Int, later: Int) {
   about live(live(charges, cutoff), later)
   claim if cutoff <= later { live(live(charges, cutoff), later) == live(charges, later) }
 }
 
-pub proof fn held_of_live(charges: [Charge], cutoff: Int, later: Int) {
+pub proof fn held_of_live<K: Key + Copy + Owned>(charges: [Charge<K>], cutoff: Int, later: Int) {
   about held(live(charges, cutoff), later)
   claim if cutoff <= later and every charge in charges { charge.weight >= 0 } {
     held(live(charges, cutoff), later) == held(charges, later) >= 0
   }
 }
 
-pub proof fn except_for_twice(charges: [Charge], removed: Charge) {
+pub proof fn except_for_twice<K: Key + Copy + Owned>(charges: [Charge<K>], removed: Charge<K>) {
   claim except_for(except_for(charges, removed), removed) == except_for(charges, removed)
   claim not except_for(charges, removed).has(removed)
 }
