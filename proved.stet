@@ -104,6 +104,62 @@ pub fn refund_twice(
   (first, keeper.refund(receipt))
 }
 
+// Makes the calls on a new keeper, and returns it with all the receipts that it gave out.
+fn run_with_receipts(
+  take limit_of: fn(Text) -> Limit,
+  calls: [Call],
+) -> (Keeper<Text>, List<Receipt<Text>>) {
+  claim accounts_for(result.1, result.0)
+
+  var keeper = Keeper.new(limit_of), issued = List<Receipt<Text>>()
+  for call in calls {
+    invariant issued.size == keeper.next_id and accounts_for(issued, keeper)
+
+    match call {
+      :admit(keys, weight, now) => {
+        if keeper.admit(keys, weight, now) is :admitted(receipt) { issued.push(receipt) }
+      }
+      :refund(receipt) => _ = keeper.refund(receipt)
+      :sweep(now) => keeper.sweep(now)
+    }
+  }
+
+  (keeper, issued)
+}
+
+pub data Refund {
+  issued: List<Receipt<Text>>,
+  before: Keeper<Text>,
+  after: Keeper<Text>,
+  has_freed: Bool,
+}
+
+// Makes the calls on a new keeper, and then refunds any receipt, from this keeper or another.
+pub fn refund_after(
+  take limit_of: fn(Text) -> Limit,
+  calls: [Call],
+  receipt: Receipt<Text>,
+) -> Refund {
+  // A receipt that the keeper didn't give out frees nothing.
+  claim if result.has_freed { result.issued.has(receipt) }
+  claim if not result.has_freed {
+    every key: Text { result.after.charges(key) == result.before.charges(key) }
+  }
+
+  // No admission is left half refunded, and no other loses a charge.
+  claim if result.has_freed {
+    every key: Text, charge: Charge<Text> {
+      result.after.charges(key).has(charge)
+        == (result.before.charges(key).has(charge) and charge.id != receipt.id)
+    }
+  }
+
+  (before, issued) = run_with_receipts(limit_of, calls)
+  var after = copy before
+  has_freed = after.refund(receipt)
+  Refund { issued, before, after, has_freed }
+}
+
 // This doesn't call the keeper's own conversion, so that a slip there would break the proof.
 fn entry_of(receipt: Receipt<Text>) -> Charge<Text> {
   Charge {
@@ -126,6 +182,24 @@ spec fn is_within(ledger: [Charge<Text>], limit: Limit) -> Bool {
 
 spec fn agree(keeper: Keeper<Text>, key: Text, ledger: [Charge<Text>], limit: Limit) -> Bool {
   keeper.charges(key) == live(ledger, keeper.clock.micros() - limit.window.micros())
+}
+
+// Each charge that counts against a key is from the receipt with its number, which names that key.
+spec fn accounts_for(issued: [Receipt<Text>], keeper: Keeper<Text>) -> Bool {
+  every key: Text {
+    every charge in keeper.charges(key) {
+      0 <= charge.id < issued.size
+        and is_entry_of(charge, issued[charge.id])
+        and issued[charge.id].keys.has(key)
+    }
+  }
+}
+
+spec fn is_entry_of(charge: Charge<Text>, receipt: Receipt<Text>) -> Bool {
+  charge.id == receipt.id
+    and charge.at == receipt.at.micros()
+    and charge.weight == receipt.weight
+    and charge.keys.value == receipt.keys
 }
 
 proof fn admitting_stays_within(ledger: [Charge<Text>], limit: Limit, next: Charge<Text>) {

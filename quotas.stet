@@ -58,7 +58,7 @@ const first_moment = Moment.checked_from_micros(-(1 << 59)) else panic("it's in 
 
 pub fn Keeper.new(take limit_of: fn(K) -> Limit) -> Keeper<K> {
   claim identical(result.limit_of, old limit_of)
-  claim every key: K { result.charges(key).size == 0 }
+  claim result.next_id == 0 and every key: K { result.charges(key).size == 0 }
 
   Keeper { limit_of, logs: KeyLogs.new(), next_id: 0, clock: first_moment }
 }

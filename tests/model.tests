@@ -71,6 +71,7 @@ fn Trial.request(edit self, keys: [Key], weight: SmallWeight) {
   expected = @model.earliest_fit(keys, weight, @now)
   expect @keeper.earliest_fit(keys, weight, moment(@now)) == expected.map(moment)
 
+  var rival = copy @keeper
   match @keeper.admit(keys, weight, moment(@now)) {
     :admitted(receipt) => {
       time = max(@now, @model.clock)
@@ -79,6 +80,14 @@ fn Trial.request(edit self, keys: [Key], weight: SmallWeight) {
       @receipts.push(receipt)
       @model.admissions.push(Admission { keys, weight, time })
       @model.clock = time
+
+      // Another keeper gives the same number, time and weight to a request for just some of the
+      // keys.
+      if not keys.is_empty() {
+        :admitted(foreign) =
+          rival.admit(keys[1..], weight, moment(@now)) else panic("fewer keys fit")
+        expect foreign != receipt and not @keeper.refund(foreign)
+      }
     }
     :retry_at(quoted) => {
       expect expected == quoted.micros()
