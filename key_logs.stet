@@ -8,7 +8,7 @@ pub type KeyLogs<K: Key + Copy + Owned> {
 
   // The positions below this one are still to be tidied in this round. A round goes downward, so
   // the last entry, which a removal moves into the gap, is never one that's still waiting.
-  untidied: Size,
+  pub readonly untidied: Size,
 
   // The most keys that the map has held since it was last shrunk.
   peak_size: Size,
@@ -16,7 +16,7 @@ pub type KeyLogs<K: Key + Copy + Owned> {
   claim @untidied <= @by_key.size
 
 pub fn KeyLogs.new() -> KeyLogs<K> {
-  claim every key: K { stored(result.by_key, key).size == 0 }
+  claim result.by_key.size == 0 and every key: K { stored(result.by_key, key).size == 0 }
 
   KeyLogs { by_key: Map(), untidied: 0, peak_size: 0 }
 }
@@ -36,6 +36,9 @@ pub fn KeyLogs.add(edit self, key: K, take charge: Charge<K>, cutoff: Int) {
   claim every other: K {
     other == key or stored(@by_key, other) == stored(old @by_key, other)
   }
+
+  claim @by_key.size <= old @by_key.size + Int(not (old @by_key).has(key))
+  claim keeps_places(old self, self)
 
   proof charge_log.live_members(before, cutoff)
   edit log = @by_key.get_or_insert(key, ChargeLog.new())
@@ -70,6 +73,8 @@ pub fn KeyLogs.refund(edit self, key: K, charge: Charge<K>, cutoff: Int) -> Bool
     other == key or stored(@by_key, other) == stored(old @by_key, other)
   }
 
+  claim @by_key.size == old @by_key.size and keeps_places(old self, self)
+
   edit log = @by_key.get(key) else return false
   was_counting = log.refund(charge, cutoff)
   log.tidy(cutoff)
@@ -77,12 +82,18 @@ pub fn KeyLogs.refund(edit self, key: K, charge: Charge<K>, cutoff: Int) -> Bool
 }
 
 // Tidies the next `count` logs in turn.
-pub fn KeyLogs.tidy_next(edit self, count: Int, cutoff_of: fn(K) -> Int) {
+pub fn KeyLogs.tidy_next(edit self, count: Size, cutoff_of: fn(K) -> Int) {
   claim drops_only_dead(old @by_key, @by_key, cutoff_of)
+  claim @backlog(cutoff_of)
+    <= max((old self).backlog(cutoff_of) - count, 4 * busy_count(@by_key, cutoff_of))
 
-  for done in 0..min(count, @by_key.size) {
-    invariant @untidied <= @by_key.size and @by_key.size >= old @by_key.size - done
+  for done in 0..count {
+    invariant @untidied <= @by_key.size
+    invariant busy_count(@by_key, cutoff_of) == busy_count(old @by_key, cutoff_of)
+    invariant @backlog(cutoff_of)
+      <= max((old self).backlog(cutoff_of) - done, 4 * busy_count(@by_key, cutoff_of))
 
+    if @by_key.is_empty() { break }
     if @untidied == 0 { @untidied = @by_key.size }
     @untidied -= 1
     tidy_at(edit @by_key, @untidied, cutoff_of)
@@ -94,6 +105,7 @@ pub fn KeyLogs.tidy_next(edit self, count: Int, cutoff_of: fn(K) -> Int) {
 pub fn KeyLogs.tidy_all(edit self, cutoff_of: fn(K) -> Int) {
   claim drops_only_dead(old @by_key, @by_key, cutoff_of)
   claim every key, log in @by_key { is_compact(log, cutoff_of(key)) }
+  claim @backlog(cutoff_of) <= 2 * busy_count(@by_key, cutoff_of)
 
   for position in reverse 0..@by_key.size { tidy_at(edit @by_key, position, cutoff_of) }
 
@@ -109,7 +121,10 @@ fn tidy_at<K: Key + Copy + Owned>(
 ) {
   require position < by_key.size
   claim drops_only_dead(old by_key, by_key, cutoff_of)
-  claim old by_key.size - 1 <= by_key.size <= old by_key.size
+  spec was_busy = is_busy((old by_key).entry_list()[position], cutoff_of)
+  claim by_key.size == old by_key.size - if was_busy { 0 } else { 1 }
+  claim busy_count(by_key, cutoff_of) == busy_count(old by_key, cutoff_of)
+  claim identical(by_key.entry_list()[..position], (old by_key).entry_list()[..position])
   claim if every i in position + 1..old by_key.size {
     is_compact((old by_key).value_at(i), cutoff_of((old by_key).key_at(i)))
   } {
@@ -133,6 +148,37 @@ fn KeyLogs.release_spare_room(edit self) {
 // The charges that are stored for a key, whether or not they still count.
 pub spec fn stored<K: Key + Copy + Owned>(by_key: Map<K, ChargeLog<K>>, key: K) -> [Charge<K>] {
   if by_key.get(key) is some(log) { log.charges } else { [] }
+}
+
+pub spec fn is_busy<K: Key + Copy + Owned>(
+  entry: MapEntry<K, ChargeLog<K>>,
+  cutoff_of: fn(K) -> Int,
+) -> Bool {
+  live(entry.value.charges, cutoff_of(entry.key)).size > 0
+}
+
+// How many keys have a charge that still counts.
+pub spec fn busy_count<K: Key + Copy + Owned>(
+  by_key: Map<K, ChargeLog<K>>,
+  cutoff_of: fn(K) -> Int,
+) -> Int {
+  by_key.entry_list().count(entry => is_busy(entry, cutoff_of))
+}
+
+// A ceiling on the stored keys, which counts 1 for each key that this round has yet to check, and 2
+// for each that it would leave behind. An added charge raises it by at most 2, and each check
+// lowers it by 1. Starting a round takes it halfway to four times the busy keys.
+pub spec fn KeyLogs.backlog(self, cutoff_of: fn(K) -> Int) -> Int {
+  waiting = @by_key.entry_list().first_items(@untidied)
+  kept = @by_key.size - @untidied + waiting.count(entry => is_busy(entry, cutoff_of))
+  @untidied + 2 * kept
+}
+
+// Whether the round stays where it was, and no key moves.
+pub spec fn keeps_places<K: Key + Copy + Owned>(before: KeyLogs<K>, after: KeyLogs<K>) -> Bool {
+  after.untidied == before.untidied
+    and after.by_key.size >= before.by_key.size
+    and every i in 0..before.by_key.size { after.by_key.key_at(i) == before.by_key.key_at(i) }
 }
 
 pub spec fn drops_only_dead<K: Key + Copy + Owned>(

@@ -160,6 +160,31 @@ pub fn refund_after(
   Refund { issued, before, after, has_freed }
 }
 
+// Makes the calls on a new keeper, and returns it with the most keys that were in use after any
+// call.
+pub fn run_with_peak(
+  take limit_of: fn(Text) -> Limit,
+  calls: [Call],
+) -> (Keeper<Text>, ProofOnly<Int>) {
+  claim result.0.key_count() <= 4 * result.1
+
+  var keeper = Keeper.new(limit_of)
+  spec var peak = 0
+  for call in calls {
+    invariant keeper.backlog() <= 4 * peak and 0 <= peak <= 1 << 56
+
+    match call {
+      :admit(keys, weight, now) => _ = keeper.admit(keys, weight, now)
+      :refund(receipt) => _ = keeper.refund(receipt)
+      :sweep(now) => keeper.sweep(now)
+    }
+
+    spec peak = max(peak, keeper.busy_count())
+  }
+
+  (keeper, proof_only(peak))
+}
+
 // This doesn't call the keeper's own conversion, so that a slip there would break the proof.
 fn entry_of(receipt: Receipt<Text>) -> Charge<Text> {
   Charge {

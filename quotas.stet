@@ -8,8 +8,10 @@ pub module
 // A server may call a keeper from a shared edit, where a panic would end the whole process.
 must only panic explicitly
 
+part proofs/quotas
+
 import ./charge_log { Charge, except_for, held, live }
-import ./key_logs { KeyLogs, is_compact, stored }
+import ./key_logs { KeyLogs, busy_count, is_busy, is_compact, keeps_places, stored }
 
 // What a request costs, in whatever unit its limits use, such as calls, bytes or cents.
 pub type Weight = Int where it >= 0
@@ -54,11 +56,16 @@ pub type Keeper<K: Key + Copy + Owned> {
     identical(@limit_of, old @limit_of) and @clock >= old @clock and @next_id >= old @next_id
   }
 
+  // So the stored keys never outnumber four times the most that have been in use at once.
+  claim every pub method { @backlog() <= max((old self).backlog(), 4 * @busy_count()) }
+
 const first_moment = Moment.checked_from_micros(-(1 << 59)) else panic("it's in a Moment's range")
 
 pub fn Keeper.new(take limit_of: fn(K) -> Limit) -> Keeper<K> {
   claim identical(result.limit_of, old limit_of)
-  claim result.next_id == 0 and every key: K { result.charges(key).size == 0 }
+  claim result.next_id == 0
+    and result.backlog() == 0
+    and every key: K { result.charges(key).size == 0 }
 
   Keeper { limit_of, logs: KeyLogs.new(), next_id: 0, clock: first_moment }
 }
@@ -100,8 +107,10 @@ pub fn Keeper.admit(edit self, keys: [K], weight: Weight, now: Moment) -> Decisi
   receipt = Receipt { id: @next_id, keys, weight, at, shared_keys: @logs.share(keys) }
   @next_id += 1
   @clock = at
+  proof backlog_falls(old self, self)
   if weight > 0 {
     for done, key in keys {
+      invariant @backlog() <= (old self).backlog() + 2 * done
       invariant every other: K {
         spec cutoff = @limit_of(other).cutoff(at)
         spec before = stored((old self).logs.by_key, other)
@@ -112,12 +121,16 @@ pub fn Keeper.admit(edit self, keys: [K], weight: Weight, now: Moment) -> Decisi
       }
 
       proof charge_log.live_members(stored((old self).logs.by_key, key), @limit_of(key).cutoff(at))
+      spec previous = self
       @logs.add(key, receipt.charge(), @limit_of(key).cutoff(at))
+      proof backlog_rises_by_two(previous, self, key)
     }
   }
 
   // Checking two keys for each that may have been added clears idle ones faster than they come.
+  prove @backlog() <= (old self).backlog() + 2 * keys.size
   @logs.tidy_next(2 * keys.size, key => @limit_of(key).cutoff(at))
+  prove @backlog() <= max((old self).backlog(), 4 * @busy_count())
   :admitted(receipt)
 }
 
@@ -140,6 +153,7 @@ pub fn Keeper.refund(edit self, receipt: Receipt<K>) -> Bool {
 
   var has_freed = false
   for done, key in receipt.keys {
+    invariant @key_count() == (old self).key_count() and keeps_places((old self).logs, @logs)
     invariant has_freed
       == any each in receipt.keys[..done] { (old self).charges(each).has(receipt.charge()) }
 
@@ -156,6 +170,7 @@ pub fn Keeper.refund(edit self, receipt: Receipt<K>) -> Bool {
     if @logs.refund(key, receipt.charge(), @limit_of(key).cutoff(@clock)) { has_freed = true }
   }
 
+  proof backlog_falls(old self, self)
   has_freed
 }
 
@@ -239,6 +254,13 @@ fn Limit.cutoff(self, now: Moment) -> Int { now.micros() - @window.micros() }
 internal spec fn Keeper.charges(self, key: K) -> [Charge<K>] {
   live(stored(@logs.by_key, key), @limit_of(key).cutoff(@clock))
 }
+
+// How many keys have a charge that counts at the keeper's clock.
+internal spec fn Keeper.busy_count(self) -> Int {
+  busy_count(@logs.by_key, key => @limit_of(key).cutoff(@clock))
+}
+
+internal spec fn Keeper.backlog(self) -> Int { @logs.backlog(key => @limit_of(key).cutoff(@clock)) }
 
 // The weight that will still count against a key at a time that's no earlier than the clock.
 internal spec fn Keeper.used(self, key: K, time: Moment) -> Int {

@@ -197,6 +197,16 @@ test "keys that are used once don't pile up" {
   }
 }
 
+test "keys don't pile up, however many a request names" {
+  width = each(1, 3, 10, 100)
+  var keeper = keeper_of_numbers()
+  for n in 0..300 {
+    // Ten requests are in their windows.
+    _ = keeper.spend(List.filled_by(width, index => n * width + index), 1, at(n * 100ms))
+    expect keeper.key_count() <= 2 * 10 * width
+  }
+}
+
 test "a busy key stores at most twice what's in its window" {
   var keeper = keeper_of_numbers()
   for n in 0..5000 {
