@@ -48,7 +48,7 @@ pub fn ChargeLog.add(edit self, take charge: Charge<K>) {
 pub fn ChargeLog.refund(edit self, charge: Charge<K>, cutoff: Int) -> Bool {
   claim result == live(old @charges, cutoff).has(charge)
   claim live(@charges, cutoff) == except_for(live(old @charges, cutoff), charge)
-  claim adds_nothing(old @charges, @charges)
+  claim adds_nothing(old @charges, @charges) and @charges.size == old @charges.size
 
   if charge.weight <= 0 or charge.at <= cutoff { return false }
   index = @charges.partition_point(other => other.id < charge.id)
@@ -66,7 +66,7 @@ pub fn ChargeLog.refund(edit self, charge: Charge<K>, cutoff: Int) -> Bool {
 pub fn ChargeLog.tidy(edit self, cutoff: Int) {
   claim live(@charges, cutoff) == live(old @charges, cutoff)
   claim every charge in @charges { (old @charges).has(charge) }
-  claim @charges.size <= 2 * live(@charges, cutoff).size
+  claim @charges.size <= min(old @charges.size, 2 * live(@charges, cutoff).size)
 
   tolerated = @charges.size / 2 - @refunded_count
   if @charges.get(tolerated) is some(charge) and charge.at > cutoff {

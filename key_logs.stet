@@ -33,6 +33,7 @@ pub fn KeyLogs.add(edit self, key: K, take charge: Charge<K>, cutoff: Int) {
     }
 
   claim every each in stored(@by_key, key) { each == charge or before.has(each) }
+  claim stored(@by_key, key).size <= 2 * live(stored(@by_key, key), cutoff).size
   claim every other: K {
     other == key or stored(@by_key, other) == stored(old @by_key, other)
   }
@@ -68,7 +69,7 @@ pub fn KeyLogs.refund(edit self, key: K, charge: Charge<K>, cutoff: Int) -> Bool
 
   claim result == live(before, cutoff).has(charge)
   claim live(stored(@by_key, key), cutoff) == except_for(live(before, cutoff), charge)
-  claim adds_nothing(before, stored(@by_key, key))
+  claim adds_nothing(before, stored(@by_key, key)) and stored(@by_key, key).size <= before.size
   claim every other: K {
     other == key or stored(@by_key, other) == stored(old @by_key, other)
   }
@@ -188,6 +189,7 @@ pub spec fn drops_only_dead<K: Key + Copy + Owned>(
 ) -> Bool {
   every key: K {
     live(stored(after, key), cutoff_of(key)) == live(stored(before, key), cutoff_of(key))
+      and stored(after, key).size <= stored(before, key).size
       and every charge in stored(after, key) { stored(before, key).has(charge) }
   }
 }

@@ -160,18 +160,22 @@ pub fn refund_after(
   Refund { issued, before, after, has_freed }
 }
 
-// Makes the calls on a new keeper, and returns it with the most keys that were in use after any
-// call.
-pub fn run_with_peak(
+// The most keys that were in use at once, and the most charges that counted against one chosen key.
+pub spec data Peaks { keys: Int, charges: Int }
+
+// Makes the calls on a new keeper, and notes its peaks after each. They needn't include a sweep.
+pub fn run_with_peaks(
   take limit_of: fn(Text) -> Limit,
   calls: [Call],
-) -> (Keeper<Text>, ProofOnly<Int>) {
-  claim result.0.key_count() <= 4 * result.1
+  key: Text,
+) -> (Keeper<Text>, ProofOnly<Peaks>) {
+  claim result.0.key_count() <= 4 * result.1.keys
+  claim result.0.log_size(key) <= 2 * result.1.charges
 
   var keeper = Keeper.new(limit_of)
-  spec var peak = 0
+  spec var peaks = Peaks { keys: 0, charges: 0 }
   for call in calls {
-    invariant keeper.backlog() <= 4 * peak and 0 <= peak <= 1 << 56
+    invariant keeper.backlog() <= 4 * peaks.keys and keeper.log_size(key) <= 2 * peaks.charges
 
     match call {
       :admit(keys, weight, now) => _ = keeper.admit(keys, weight, now)
@@ -179,10 +183,13 @@ pub fn run_with_peak(
       :sweep(now) => keeper.sweep(now)
     }
 
-    spec peak = max(peak, keeper.busy_count())
+    spec peaks = Peaks {
+      keys: max(peaks.keys, keeper.busy_count()),
+      charges: max(peaks.charges, keeper.charges(key).size),
+    }
   }
 
-  (keeper, proof_only(peak))
+  (keeper, proof_only(peaks))
 }
 
 // This doesn't call the keeper's own conversion, so that a slip there would break the proof.

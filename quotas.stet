@@ -59,13 +59,16 @@ pub type Keeper<K: Key + Copy + Owned> {
   // So the stored keys never outnumber four times the most that have been in use at once.
   claim every pub method { @backlog() <= max((old self).backlog(), 4 * @busy_count()) }
 
+  // So no key stores more than twice the most charges that it has had in its window at once.
+  claim every pub method { @grew_in_proportion(old self) }
+
 const first_moment = Moment.checked_from_micros(-(1 << 59)) else panic("it's in a Moment's range")
 
 pub fn Keeper.new(take limit_of: fn(K) -> Limit) -> Keeper<K> {
   claim identical(result.limit_of, old limit_of)
   claim result.next_id == 0
     and result.backlog() == 0
-    and every key: K { result.charges(key).size == 0 }
+    and every key: K { result.charges(key).size == 0 and result.log_size(key) == 0 }
 
   Keeper { limit_of, logs: KeyLogs.new(), next_id: 0, clock: first_moment }
 }
@@ -110,7 +113,7 @@ pub fn Keeper.admit(edit self, keys: [K], weight: Weight, now: Moment) -> Decisi
   proof backlog_falls(old self, self)
   if weight > 0 {
     for done, key in keys {
-      invariant @backlog() <= (old self).backlog() + 2 * done
+      invariant @backlog() <= (old self).backlog() + 2 * done and @grew_in_proportion(old self)
       invariant every other: K {
         spec cutoff = @limit_of(other).cutoff(at)
         spec before = stored((old self).logs.by_key, other)
@@ -154,6 +157,7 @@ pub fn Keeper.refund(edit self, receipt: Receipt<K>) -> Bool {
   var has_freed = false
   for done, key in receipt.keys {
     invariant @key_count() == (old self).key_count() and keeps_places((old self).logs, @logs)
+    invariant every other: K { @log_size(other) <= (old self).log_size(other) }
     invariant has_freed
       == any each in receipt.keys[..done] { (old self).charges(each).has(receipt.charge()) }
 
@@ -253,6 +257,15 @@ fn Limit.cutoff(self, now: Moment) -> Int { now.micros() - @window.micros() }
 // The charges that count against a key at the keeper's clock.
 internal spec fn Keeper.charges(self, key: K) -> [Charge<K>] {
   live(stored(@logs.by_key, key), @limit_of(key).cutoff(@clock))
+}
+
+// How many charges are stored for a key, including those that no longer count.
+internal spec fn Keeper.log_size(self, key: K) -> Int { stored(@logs.by_key, key).size }
+
+spec fn Keeper.grew_in_proportion(self, before: Keeper<K>) -> Bool {
+  every key: K {
+    @log_size(key) <= max(before.log_size(key), 2 * @charges(key).size)
+  }
 }
 
 // How many keys have a charge that counts at the keeper's clock.

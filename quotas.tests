@@ -215,6 +215,17 @@ test "a busy key stores at most twice what's in its window" {
   }
 }
 
+test "keys that take turns being busy don't each keep their busiest log" {
+  var keeper = keeper_of_numbers()
+  for turn in 0..40 {
+    // Every key stays in use, and at most 2 * (40 + 200) charges are in their windows.
+    now = at(turn * 600ms)
+    _ = keeper.spend(List.filled_by(40, key => key), 1, now)
+    for _ in 0..200 { _ = keeper.spend([turn], 1, now) }
+    expect keeper.stored_count() <= 2 * 480
+  }
+}
+
 test "refused, refunded and weightless requests don't pile up" {
   var keeper = keeper_of_numbers()
   _ = keeper.spend([0], 999, at(0s))
