@@ -1,0 +1,61 @@
+// Counts of keys and charges don't show the room that a Map or a List keeps after it empties, so
+// these tests run under a real memory limit.
+
+import quotas { Keeper, Limit, Receipt }
+import tasks
+
+const burst_size = 2000
+
+fn limit_of(_key: Int) -> Limit { Limit { capacity: 1_000_000, window: 1s } }
+
+fn at(since_epoch: Duration) -> Moment { Moment.epoch() + since_epoch }
+
+fn Keeper.spend(edit self, keys: [K], now: Moment) -> Receipt<K> {
+  :admitted(receipt) = @admit(keys, 1, now) else panic("the request was refused")
+  receipt
+}
+
+// Keeps many keepers that have each been through a burst, within enough memory for just a few
+// bursts.
+fn expect_memory_back(burst: concurrent fn(edit Keeper<Int>)) {
+  tasks.isolated(limits: tasks.Limits { memory: 1 << 20 }, () => {
+    var keepers = List<Keeper<Int>>()
+    for _ in 0..40 {
+      var keeper = Keeper<Int>.new(limit_of)
+      burst(edit keeper)
+      keepers.push(keeper)
+    }
+
+    expect keepers.all(keeper => keeper.key_count() == 1)
+  })
+}
+
+test "memory comes back when a sweep clears a burst of keys" {
+  expect_memory_back((edit keeper) => {
+    for key in 0..burst_size { _ = keeper.spend([key], at(0s)) }
+    _ = keeper.spend([0], at(500ms))
+    keeper.sweep(at(1s))
+  })
+}
+
+test "memory comes back when later admissions clear a burst of keys" {
+  expect_memory_back((edit keeper) => {
+    for key in 0..burst_size { _ = keeper.spend([key], at(0s)) }
+    for second in 1..=burst_size { _ = keeper.spend([0], at(second * 1s)) }
+  })
+}
+
+test "memory comes back when a burst on one key expires" {
+  expect_memory_back((edit keeper) => {
+    for _ in 0..burst_size { _ = keeper.spend([0], at(0s)) }
+    _ = keeper.spend([0], at(1s))
+  })
+}
+
+test "memory comes back when a burst on one key is refunded" {
+  expect_memory_back((edit keeper) => {
+    _ = keeper.spend([0], at(0s))
+    receipts = List.filled_by(burst_size, _ => keeper.spend([0], at(0s)))
+    for receipt in receipts { expect keeper.refund(receipt) }
+  })
+}
