@@ -140,6 +140,9 @@ fn tidy_at<K: Key + Copy + Owned>(
 
 // A Map keeps its allocation as it empties, so one burst of keys would cost memory for good.
 fn KeyLogs.release_spare_room(edit self) {
+  // So the next call doesn't shrink it again, which would copy the whole map each time.
+  claim @by_key.size >= @peak_size / 4
+
   if @by_key.size < @peak_size / 4 {
     @by_key.shrink_to_fit()
     @peak_size = @by_key.size

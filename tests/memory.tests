@@ -2,6 +2,7 @@
 // these tests run under a real memory limit.
 
 import quotas { Keeper, Limit, Receipt }
+import sim
 import tasks
 
 const burst_size = 2000
@@ -58,4 +59,12 @@ test "memory comes back when a burst on one key is refunded" {
     receipts = List.filled_by(burst_size, _ => keeper.spend([0], at(0s)))
     for receipt in receipts { expect keeper.refund(receipt) }
   })
+}
+
+test "a client that names the same keys each time stores them once" {
+  var keeper = Keeper<Int>.new(limit_of)
+  for _ in 0..3 { _ = keeper.spend([0, 1], at(0s)) }
+
+  // The logs have room for a fourth charge, so this only allocates the receipt's own two keys.
+  expect sim.bytes_allocated(() => { _ = keeper.spend([0, 1], at(0s)) }) <= 32
 }

@@ -1,0 +1,41 @@
+// Each of these takes well under a second. If a call's cost grew with all that's stored, it would
+// take minutes, and run out of time.
+
+import quotas { Keeper, Limit }
+
+const count = 100_000
+
+fn limit_of(_key: Text) -> Limit { Limit { capacity: count, window: 1s } }
+
+fn at(since_epoch: Duration) -> Moment { Moment.epoch() + since_epoch }
+
+test "one request can name very many keys, and be refunded" {
+  var keeper = Keeper<Text>.new(limit_of)
+  keys = List.filled_by(count, n => "{n}")
+  :admitted(receipt) = keeper.admit(keys, 1, at(0s)) else panic("there's room")
+  expect keeper.admit(keys + ["other"], 1, at(0s)) is :admitted(_)
+  expect keeper.refund(receipt)
+  expect keys.all(key => keeper.remaining(key, at(0s)) == count - 1)
+}
+
+test "admissions stay quick among many busy keys, and after a larger burst has gone" {
+  var keeper = Keeper<Text>.new(limit_of)
+  for n in 0..2 * count { expect keeper.admit(["{n}"], 1, at(0s)) is :admitted(_) }
+  keeper.sweep(at(1s))
+  for n in 0..count / 2 { expect keeper.admit(["{n}"], 1, at(1s)) is :admitted(_) }
+  expect keeper.key_count() == count / 2
+}
+
+test "a full log stays quick to refuse from, refund from and refill" {
+  var keeper = Keeper<Text>.new(limit_of)
+  receipts = List.filled_by(count, n => {
+    :admitted(receipt) = keeper.admit(["all"], 1, at(n * 1us)) else panic("there's room")
+    receipt
+  })
+
+  for receipt in receipts {
+    expect keeper.admit(["all"], 1, at(500ms)) == :retry_at(receipt.at + 1s)
+    expect keeper.refund(receipt)
+    expect keeper.admit(["all"], 1, at(500ms)) is :admitted(_)
+  }
+}
