@@ -21,11 +21,17 @@ pub fn run_with_ledger(
   // The keeper counts just what the ledger has in the current window.
   claim agree(result.0, key, result.1, limit)
 
+  // So `remaining` can't find a key over its capacity, and a weight of 0 always fits.
+  claim every time: Moment {
+    if time >= result.0.clock { result.0.used(key, time) <= limit.capacity }
+  }
+
   var keeper = Keeper.new(limit_of), ledger = List<Charge<Text>>()
   for call in calls {
     invariant identical(keeper.limit_of, old limit_of)
     invariant every charge in ledger { charge.weight > 0 }
     invariant is_within(ledger, limit) and agree(keeper, key, ledger, limit)
+    invariant every charge in ledger { charge.at <= keeper.clock.micros() }
 
     match call {
       :admit(keys, weight, now) => {
@@ -46,6 +52,12 @@ pub fn run_with_ledger(
       }
       :sweep(now) => keeper.sweep(now)
     }
+  }
+
+  prove every time: Moment {
+    if time >= keeper.clock { keeper.used(key, time) <= limit.capacity }
+  } by {
+    held_stays_within(ledger, limit, time)
   }
 
   (keeper, ledger)
@@ -238,6 +250,14 @@ proof fn admitting_stays_within(ledger: [Charge<Text>], limit: Limit, next: Char
   require is_within(ledger, limit), every charge in ledger { charge.weight > 0 }
   require held(ledger, next.at - limit.window.micros()) + next.weight <= limit.capacity
   claim is_within(ledger + [next], limit)
+}
+
+proof fn held_stays_within(ledger: [Charge<Text>], limit: Limit, now: Moment) {
+  require is_within(ledger, limit), every charge in ledger { charge.at <= now.micros() }
+  claim held(ledger, now.micros() - limit.window.micros()) <= limit.capacity
+
+  start = now.micros() - limit.window.micros() + 1
+  prove held(ledger, start - 1) == weight_between(ledger, start, start + limit.window.micros())
 }
 
 proof fn refunding_stays_within(ledger: [Charge<Text>], limit: Limit, refunded: Charge<Text>) {
