@@ -89,7 +89,7 @@ pub fn KeyLogs.tidy_next(edit self, count: Size, cutoff_of: fn(K) -> Int) {
     <= max((old self).backlog(cutoff_of) - count, 4 * busy_count(@by_key, cutoff_of))
 
   for done in 0..count {
-    invariant @untidied <= @by_key.size
+    invariant @untidied <= @by_key.size and drops_only_dead(old @by_key, @by_key, cutoff_of)
     invariant busy_count(@by_key, cutoff_of) == busy_count(old @by_key, cutoff_of)
     invariant @backlog(cutoff_of)
       <= max((old self).backlog(cutoff_of) - done, 4 * busy_count(@by_key, cutoff_of))
@@ -100,7 +100,10 @@ pub fn KeyLogs.tidy_next(edit self, count: Size, cutoff_of: fn(K) -> Int) {
     tidy_at(edit @by_key, @untidied, cutoff_of)
   }
 
+  spec tidied = @by_key
+  prove drops_only_dead(old @by_key, tidied, cutoff_of)
   @release_spare_room()
+  prove every key: K { stored(@by_key, key) == stored(tidied, key) }
 }
 
 pub fn KeyLogs.tidy_all(edit self, cutoff_of: fn(K) -> Int) {
@@ -140,6 +143,9 @@ fn tidy_at<K: Key + Copy + Owned>(
 
 // A Map keeps its allocation as it empties, so one burst of keys would cost memory for good.
 fn KeyLogs.release_spare_room(edit self) {
+  claim identical(@by_key.entry_list(), (old @by_key).entry_list()) and @untidied == old @untidied
+  claim every key: K { stored(@by_key, key) == stored(old @by_key, key) }
+
   // So the next call doesn't shrink it again, which would copy the whole map each time.
   claim @by_key.size >= @peak_size / 4
 
