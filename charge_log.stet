@@ -79,13 +79,9 @@ pub fn ChargeLog.tidy(edit self, cutoff: Int) {
   kept.retain(each => each.weight > 0 and each.at > cutoff)
   kept.shrink_to_fit()
   var sums = PrefixSums.new()
-  for done, each in kept {
-    invariant sums.amounts == kept[..done].map(charge => charge.weight)
+  for each in kept { sums.push(each.weight) }
 
-    sums.push(each.weight)
-  }
-
-  proof live_is_in_order(@charges, cutoff)
+  proof live_is_in_order(old @charges, cutoff)
   self = ChargeLog { charges: kept, sums, refunded_count: 0 }
 }
 

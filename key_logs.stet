@@ -89,8 +89,6 @@ pub fn KeyLogs.tidy_next(edit self, count: Size, cutoff_of: fn(K) -> Int) {
     <= max((old self).backlog(cutoff_of) - count, 4 * busy_count(@by_key, cutoff_of))
 
   for done in 0..count {
-    invariant @untidied <= @by_key.size and drops_only_dead(old @by_key, @by_key, cutoff_of)
-    invariant busy_count(@by_key, cutoff_of) == busy_count(old @by_key, cutoff_of)
     invariant @backlog(cutoff_of)
       <= max((old self).backlog(cutoff_of) - done, 4 * busy_count(@by_key, cutoff_of))
 

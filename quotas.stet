@@ -156,7 +156,6 @@ pub fn Keeper.refund(edit self, receipt: Receipt<K>) -> Bool {
 
   var has_freed = false
   for done, key in receipt.keys {
-    invariant @key_count() == (old self).key_count() and keeps_places((old self).logs, @logs)
     invariant every other: K { @log_size(other) <= (old self).log_size(other) }
     invariant has_freed
       == any each in receipt.keys[..done] { (old self).charges(each).has(receipt.charge()) }

@@ -24,15 +24,10 @@ proof fn backlog_rises_by_two<K: Key + Copy + Owned>(before: Keeper<K>, after: K
   waiting = after.logs.by_key.entry_list()
     .first_items(after.logs.untidied)
     .map(entry => is_busy(entry, each => after.limit_of(each).cutoff(after.clock)))
-  prove every i in 0..waiting.size {
-    before.logs.by_key.key_at(i) == key or waiting[i] == waited[i]
-  }
 
   prove if before.logs.by_key.position(key) is some(at) and at < waiting.size {
     waiting == waited.with_item_at(at, waiting[at])
   } else {
     waiting == waited
   }
-
-  prove waiting.count(x => x) <= waited.count(x => x) + Int(before.logs.by_key.has(key))
 }
