@@ -1,6 +1,7 @@
 # Notes
 
 ## Open questions
+- **Should two keepers that admit the very same request give out different receipts?** A receipt is a plain value, so if its number, time, weight and keys are all the same in both, it's one receipt, and each keeper refunds its own admission for it, once. Telling those apart would take a name for each keeper from the caller, or a random one, which every user would have to grant. Neither would help with a copy of a keeper.
 - **Should one wild time be able to stall the keeper?** The keeper's clock never goes back, so an admission that's dated far in the future holds the clock there. No limit is exceeded, but nothing expires until real time catches up. A keeper can't tell such a time from a long quiet spell, so it believes it.
 - **Do keys have to be ordered?** The spec says "ordered keys". Nothing here needs their order, so any type that can be a Map's key is accepted. That takes in numbers, text, tuples and variants, but not floats.
 
@@ -9,7 +10,7 @@
 2. A request is charged to all of its limits or to none, and a refused one changes nothing.
 3. Nobody is refused while there's room, and "never" is only said of a request that no wait would help.
 4. If nothing else happens, a retry at the quoted time succeeds, and any earlier one fails.
-5. A receipt gives back its own weight, once, and never anyone else's.
+5. A receipt gives back its own weight, once, and never anyone else's. A keeper ignores any receipt that isn't equal to one that it gave out.
 6. Memory follows the admissions that are still inside their windows, and not all the keys that were ever seen.
 
 ## Other rules
