@@ -39,3 +39,11 @@ test "a full log stays quick to refuse from, refund from and refill" {
     expect keeper.admit(["all"], 1, at(500ms)) is :admitted(_)
   }
 }
+
+test "another keeper's receipt for very many keys is quick to refuse" {
+  var keeper = Keeper<Text>.new(limit_of), other = Keeper<Text>.new(limit_of)
+  keys = List.filled_by(2 * count, n => "{n}")
+  expect keeper.admit(keys + ["mine"], 1, at(0s)) is :admitted(_)
+  :admitted(foreign) = other.admit(keys + ["theirs"], 1, at(0s)) else panic("there's room")
+  expect not keeper.refund(foreign)
+}
