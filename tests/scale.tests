@@ -1,7 +1,7 @@
 // Each of these takes well under a second. If a call's cost grew with all that's stored, it would
 // take minutes, and run out of time.
 
-import quotas { Keeper, Limit }
+import quotas { Keeper, Limit, Receipt, Weight }
 
 const count = 100_000
 
@@ -45,5 +45,35 @@ test "another keeper's receipt for very many keys is quick to refuse" {
   keys = List.filled_by(2 * count, n => "{n}")
   expect keeper.admit(keys + ["mine"], 1, at(0s)) is :admitted(_)
   :admitted(foreign) = other.admit(keys + ["theirs"], 1, at(0s)) else panic("there's room")
+  expect not keeper.refund(foreign)
+}
+
+type Request { keys: List<Text>, weight: Weight = 1, now: Duration = 0s }
+
+fn Request.admit_to(self, edit keeper: Keeper<Text>) -> Receipt<Text> {
+  :admitted(receipt) = keeper.admit(@keys, @weight, at(@now)) else panic("there's room")
+  receipt
+}
+
+test "any receipt is settled in time that follows its keys, whichever keeper made it" {
+  distinct_count = each(1, 2 * count)
+  request = Request { keys: List.filled_by(2 * count, n => "{n % distinct_count}") }
+  var offered = copy request
+  match each(0..6) {
+    0 => {}
+    1 => offered.keys[0] = "other"
+    2 => offered.keys[2 * count - 1] = "other"
+    3 => offered.keys.push("other")
+    4 => offered.weight = 2
+    else => offered.now = 1us
+  }
+
+  var keeper = Keeper<Text>.new(limit_of), other = Keeper<Text>.new(limit_of)
+  own = request.admit_to(edit keeper)
+  foreign = offered.admit_to(edit other)
+
+  // The admission is refunded once, by the first receipt that's equal to its own.
+  expect keeper.refund(foreign) == (offered == request)
+  expect keeper.refund(own) == (offered != request)
   expect not keeper.refund(foreign)
 }
