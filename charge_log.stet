@@ -43,22 +43,32 @@ pub fn ChargeLog.add(edit self, take charge: Charge<K>) {
   @charges.push(charge)
 }
 
-// Takes a charge back, and returns whether it was still counting. The whole charge has to
-// match, so one that's been refunded already isn't found.
-pub fn ChargeLog.refund(edit self, charge: Charge<K>, cutoff: Int) -> Bool {
-  claim result == live(old @charges, cutoff).has(charge)
+// Returns the charge with this id, if it still counts.
+pub fn ChargeLog.find(self, id: Int, cutoff: Int) -> Charge<K>? {
+  claim if result is some(found) {
+    found.id == id and live(@charges, cutoff).has(found)
+  } else {
+    every charge in live(@charges, cutoff) { charge.id != id }
+  }
+
+  charge = try @charges.get(@charges.partition_point(other => other.id < id))
+  if charge.id == id and charge.weight > 0 and charge.at > cutoff { charge } else { none }
+}
+
+// Takes a charge back, if it still counts. The whole charge has to match, so one that's been
+// refunded already isn't found.
+pub fn ChargeLog.refund(edit self, charge: Charge<K>, cutoff: Int) {
   claim live(@charges, cutoff) == except_for(live(old @charges, cutoff), charge)
   claim adds_nothing(old @charges, @charges) and @charges.size == old @charges.size
 
-  if charge.weight <= 0 or charge.at <= cutoff { return false }
+  if charge.weight <= 0 or charge.at <= cutoff { return }
   index = @charges.partition_point(other => other.id < charge.id)
-  if @charges.get(index) != charge { return false }
+  if @charges.get(index) != charge { return }
 
   proof clearing_removes_one(@charges, index, cutoff)
   @charges[index].weight = 0
   @sums.subtract(index, charge.weight)
   @refunded_count += 1
-  true
 }
 
 // Drops the charges that are refunded or have expired, once they may be more than half of

@@ -29,15 +29,22 @@ test "a charge that's added twice counts once" {
 
 test "a refunded charge is neither held nor waited for" {
   var log = log_of([(10, 1), (20, 2), (30, 4)])
-  expect log.refund(charge_of(1, 20, 2), 5)
+  log.refund(charge_of(1, 20, 2), 5)
   expect log.held_at(5) == 5 and log.drained_to(3, 5) == 30
+}
+
+test "a charge is only found while it counts" {
+  var log = log_of([(10, 1), (20, 2), (30, 4)])
+  log.refund(charge_of(1, 20, 2), 10)
+  expect log.find(2, 10) == charge_of(2, 30, 4)
+  expect [-1, 0, 1, 3].all(id => log.find(id, 10) is none)
 }
 
 test "tidying waits until over half of the log may be dead" {
   var log = log_of([(10, 1), (20, 2), (30, 4), (40, 8)])
   log.tidy(20)
   expect log.stored_count() == 4
-  expect log.refund(charge_of(3, 40, 8), 20)
+  log.refund(charge_of(3, 40, 8), 20)
   log.tidy(20)
   expect log.stored_count() == 1 and log.held_at(20) == 4
 }

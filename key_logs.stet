@@ -63,11 +63,9 @@ pub fn KeyLogs.share(self, keys: [K]) -> Frozen<List<K>> {
   Frozen.of(copy keys)
 }
 
-// Returns whether the charge was still counting against the key.
-pub fn KeyLogs.refund(edit self, key: K, charge: Charge<K>, cutoff: Int) -> Bool {
+pub fn KeyLogs.refund(edit self, key: K, charge: Charge<K>, cutoff: Int) {
   spec before = stored(old @by_key, key)
 
-  claim result == live(before, cutoff).has(charge)
   claim live(stored(@by_key, key), cutoff) == except_for(live(before, cutoff), charge)
   claim adds_nothing(before, stored(@by_key, key)) and stored(@by_key, key).size <= before.size
   claim every other: K {
@@ -76,10 +74,9 @@ pub fn KeyLogs.refund(edit self, key: K, charge: Charge<K>, cutoff: Int) -> Bool
 
   claim @by_key.size == old @by_key.size and keeps_places(old self, self)
 
-  edit log = @by_key.get(key) else return false
-  was_counting = log.refund(charge, cutoff)
+  edit log = @by_key.get(key) else return
+  log.refund(charge, cutoff)
   log.tidy(cutoff)
-  was_counting
 }
 
 // Tidies the next `count` logs in turn.

@@ -106,10 +106,19 @@ pub fn refund_twice(
         and every key in receipt.keys { not keeper.charges(key).has(entry) }
     }
 
+    spec before = keeper
     match call {
       :admit(keys, weight, now) => _ = keeper.admit(keys, weight, now)
       :refund(other) => _ = keeper.refund(other)
       :sweep(now) => keeper.sweep(now)
+    }
+
+    prove every key: Text {
+      if keeper.charges(key).has(entry) {
+        before.charges(key).has(entry) or receipt.id == before.next_id
+      }
+    } by {
+      cases call
     }
   }
 

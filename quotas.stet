@@ -32,11 +32,7 @@ pub type Receipt<K: Key + Copy + Owned> {
   pub readonly keys: List<K>,
   pub readonly weight: Weight,
   pub readonly at: Moment,
-
-  // The copy of the keys that the logs hold. It's compared with theirs in constant time.
-  shared_keys: Frozen<List<K>>,
 }
-  claim @shared_keys.value == @keys
 
 Receipt is Equal
 
@@ -52,6 +48,9 @@ pub type Keeper<K: Key + Copy + Owned> {
 }
   // So the next charge will be in order in any log.
   claim every key: K { are_before(stored(@logs.by_key, key), @next_id, @clock) }
+
+  // An admission's charges are all alike, so any one of them shows whether a receipt is genuine.
+  claim every key: K, other_key: K { agree_by_id(@charges(key), @charges(other_key)) }
   claim every pub method {
     identical(@limit_of, old @limit_of) and @clock >= old @clock and @next_id >= old @next_id
   }
@@ -107,11 +106,12 @@ pub fn Keeper.admit(edit self, keys: [K], weight: Weight, now: Moment) -> Decisi
   at = @earliest_fit(keys, weight, now) else return :never_fits
   if at > max(now, @clock) { return :retry_at(at) }
 
-  receipt = Receipt { id: @next_id, keys, weight, at, shared_keys: @logs.share(keys) }
+  receipt = Receipt { id: @next_id, keys, weight, at }
   @next_id += 1
   @clock = at
   proof backlog_falls(old self, self)
   if weight > 0 {
+    charge = Charge { id: receipt.id, at: at.micros(), weight, keys: @logs.share(keys) }
     for done, key in keys {
       invariant @backlog() <= (old self).backlog() + 2 * done and @grew_in_proportion(old self)
       invariant every other: K {
@@ -119,13 +119,13 @@ pub fn Keeper.admit(edit self, keys: [K], weight: Weight, now: Moment) -> Decisi
         spec before = stored((old self).logs.by_key, other)
         spec after = stored(@logs.by_key, other)
         live(after, cutoff)
-            == live(before, cutoff) + if keys[..done].has(other) { [receipt.charge()] } else { [] }
-          and every each in after { each == receipt.charge() or before.has(each) }
+            == live(before, cutoff) + if keys[..done].has(other) { [charge] } else { [] }
+          and every each in after { each == charge or before.has(each) }
       }
 
       proof charge_log.live_members(stored((old self).logs.by_key, key), @limit_of(key).cutoff(at))
       spec previous = self
-      @logs.add(key, receipt.charge(), @limit_of(key).cutoff(at))
+      @logs.add(key, charge, @limit_of(key).cutoff(at))
       proof backlog_rises_by_two(previous, self, key)
     }
   }
@@ -154,27 +154,43 @@ pub fn Keeper.refund(edit self, receipt: Receipt<K>) -> Bool {
       }
   }
 
-  var has_freed = false
+  charge = @find_charge(receipt) else return false
   for done, key in receipt.keys {
     invariant every other: K { @log_size(other) <= (old self).log_size(other) }
-    invariant has_freed
-      == any each in receipt.keys[..done] { (old self).charges(each).has(receipt.charge()) }
-
     invariant every other: K {
       live(stored(@logs.by_key, other), @limit_of(other).cutoff(@clock))
         == if receipt.keys[..done].has(other) {
-          except_for((old self).charges(other), receipt.charge())
+          except_for((old self).charges(other), charge)
         } else {
           (old self).charges(other)
         }
     }
 
-    proof charge_log.except_for_twice((old self).charges(key), receipt.charge())
-    if @logs.refund(key, receipt.charge(), @limit_of(key).cutoff(@clock)) { has_freed = true }
+    proof charge_log.except_for_twice((old self).charges(key), charge)
+    @logs.refund(key, charge, @limit_of(key).cutoff(@clock))
   }
 
   proof backlog_falls(old self, self)
-  has_freed
+  true
+}
+
+// Returns the receipt's charge, if it still counts against any key. This compares the lists of keys
+// once. The result shares its list with the logs, so comparing it with theirs takes constant time.
+fn Keeper.find_charge(self, receipt: Receipt<K>) -> Charge<K>? {
+  claim (result is not none) == any key in receipt.keys { @charges(key).has(receipt.charge()) }
+  claim if result is some(charge) { charge == receipt.charge() }
+
+  for key in receipt.keys {
+    log = @logs.by_key.get(key) else continue
+    charge = log.find(receipt.id, @limit_of(key).cutoff(@clock)) else continue
+    is_genuine = charge.at == receipt.at.micros()
+      and charge.weight == receipt.weight
+      and charge.keys.value == receipt.keys
+
+    return if is_genuine { charge } else { none }
+  }
+
+  none
 }
 
 // Returns the time at which `admit` would first charge this request, without charging it. That's
@@ -243,15 +259,15 @@ pub fn Keeper.sweep(edit self, now: Moment) {
 // Returns how many keys are stored, including idle ones that haven't been cleared yet.
 pub fn Keeper.key_count(self) -> Size { @logs.by_key.size }
 
-fn Receipt.charge(self) -> Charge<K> {
-  Charge { id: @id, at: @at.micros(), weight: @weight, keys: @shared_keys }
-}
-
 // Returns the time of the latest charge that has expired by `now`. It's in microseconds, since a
 // Moment's own arithmetic stops at the ends of its range.
 fn Limit.cutoff(self, now: Moment) -> Int { now.micros() - @window.micros() }
 
 // The claims are written in these terms.
+
+spec fn Receipt.charge(self) -> Charge<K> {
+  Charge { id: @id, at: @at.micros(), weight: @weight, keys: Frozen.of(@keys) }
+}
 
 // The charges that count against a key at the keeper's clock.
 internal spec fn Keeper.charges(self, key: K) -> [Charge<K>] {
@@ -308,4 +324,12 @@ spec fn are_before<K: Key + Copy + Owned>(
   clock: Moment,
 ) -> Bool {
   every charge in charges { charge.id < next_id and charge.at <= clock.micros() }
+}
+
+spec fn agree_by_id<K: Key + Copy + Owned>(these: [Charge<K>], those: [Charge<K>]) -> Bool {
+  opaque
+
+  every this in these {
+    every that in those { this.id != that.id or this == that }
+  }
 }
