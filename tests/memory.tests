@@ -61,6 +61,30 @@ test "memory comes back when a burst on one key is refunded" {
   })
 }
 
+// A thousand keys, which begin with key 0 and are a little different for each batch.
+fn batch_keys(batch: Int) -> List<Int> {
+  List.filled_by(1000, index => if index == 0 { 0 } else { batch + index })
+}
+
+test "memory comes back when wide requests expire, though one of their keys is still busy" {
+  expect_memory_back((edit keeper) => {
+    for batch in 0..8 { _ = keeper.spend(batch_keys(batch), at(0s)) }
+    for _ in 0..8 { _ = keeper.spend([0], at(500ms)) }
+    keeper.sweep(at(1s))
+  })
+}
+
+test "memory comes back when wide requests are refunded, though one of their keys is still busy" {
+  expect_memory_back((edit keeper) => {
+    for _ in 0..8 { _ = keeper.spend([0], at(0s)) }
+    for batch in 0..8 {
+      expect keeper.refund(keeper.spend(batch_keys(batch), at(0s)))
+    }
+
+    keeper.sweep(at(0s))
+  })
+}
+
 test "a client that names the same keys each time stores them once" {
   var keeper = Keeper<Int>.new(limit_of)
   for _ in 0..3 { _ = keeper.spend([0, 1], at(0s)) }
