@@ -252,6 +252,11 @@ pub fn Keeper.sweep(edit self, now: Moment) {
   // No idle key is left, and no key stores more than twice the charges that still count.
   claim every key, log in @logs.by_key { is_compact(log, @limit_of(key).cutoff(@clock)) }
 
+  // A charge that no longer counts holds no memory outside its log, however wide its request was.
+  claim every key, log in @logs.by_key {
+    every charge in log.charges { @charges(key).has(charge) or charge.keys.value.is_empty() }
+  }
+
   @clock = max(now, @clock)
   @logs.tidy_all(key => @limit_of(key).cutoff(@clock))
 }
