@@ -8,8 +8,9 @@ part proofs/charge_log
 import ./prefix_sums { PrefixSums }
 
 // One admission's weight, and when it was admitted. Two keepers can give out the same id at the
-// same time, so a charge also has all the keys of its admission, for a receipt to match.
-pub data Charge<K: Key + Copy + Owned> { id: Int, at: Int, weight: Int, keys: Frozen<List<K>> }
+// same time, so a charge also has all the keys of its admission, for a receipt to match. That list
+// may be long, so a charge lets go of it once it's refunded, or is found to have expired.
+pub data Charge<K: Key + Copy + Owned> { id: Int, at: Int, weight: Int, keys: Frozen<List<K>>? }
 
 // `sums` has the charges' weights, in the same order. A refunded charge keeps its place, with a
 // weight of 0, so that the later ones needn't move.
@@ -17,16 +18,21 @@ pub type ChargeLog<K: Key + Copy + Owned> {
   pub readonly charges: List<Charge<K>>,
   sums: PrefixSums,
   refunded_count: Size,
+  expired_count: Size,  // How many charges, from the oldest on, have been found to have expired.
 }
   claim @sums.amounts == @charges.map(charge => charge.weight)
   claim @refunded_count == @charges.count(charge => charge.weight == 0)
   claim every charge in @charges { charge.weight >= 0 }
   claim is_in_order(@charges)
+  claim @expired_count <= @charges.size
+  claim every i in 0..@charges.size {
+    if i < @expired_count or @charges[i].weight == 0 { @charges[i].keys is none }
+  }
 
 pub fn ChargeLog.new() -> ChargeLog<K> {
   claim result.charges.size == 0
 
-  ChargeLog { charges: [], sums: PrefixSums.new(), refunded_count: 0 }
+  ChargeLog { charges: [], sums: PrefixSums.new(), refunded_count: 0, expired_count: 0 }
 }
 
 // Returns how many charges are stored, including those that no longer count.
@@ -66,7 +72,7 @@ pub fn ChargeLog.refund(edit self, charge: Charge<K>, cutoff: Int) {
   if @charges.get(index) != charge { return }
 
   proof clearing_removes_one(@charges, index, cutoff)
-  @charges[index].weight = 0
+  @charges[index] = Charge { ..charge, weight: 0, keys: none }
   @sums.subtract(index, charge.weight)
   @refunded_count += 1
 }
@@ -75,9 +81,10 @@ pub fn ChargeLog.refund(edit self, charge: Charge<K>, cutoff: Int) {
 // the log. Waiting that long makes the rebuilding take amortized constant time.
 pub fn ChargeLog.tidy(edit self, cutoff: Int) {
   claim live(@charges, cutoff) == live(old @charges, cutoff)
-  claim every charge in @charges { (old @charges).has(charge) }
+  claim adds_nothing(old @charges, @charges) and only_live_hold_keys(@charges, cutoff)
   claim @charges.size <= min(old @charges.size, 2 * live(@charges, cutoff).size)
 
+  @release_expired(cutoff)
   tolerated = @charges.size / 2 - @refunded_count
   if @charges.get(tolerated) is some(charge) and charge.at > cutoff {
     proof few_are_dead(@charges, tolerated, cutoff)
@@ -85,14 +92,33 @@ pub fn ChargeLog.tidy(edit self, cutoff: Int) {
   }
 
   // This is done in place, since a copy of a charge has to update its keys' reference count.
+  spec released = @charges
   var kept = replace(edit @charges, [])
   kept.retain(each => each.weight > 0 and each.at > cutoff)
   kept.shrink_to_fit()
   var sums = PrefixSums.new()
   for each in kept { sums.push(each.weight) }
 
-  proof live_is_in_order(old @charges, cutoff)
-  self = ChargeLog { charges: kept, sums, refunded_count: 0 }
+  proof live_is_in_order(released, cutoff)
+  self = ChargeLog { charges: kept, sums, refunded_count: 0, expired_count: 0 }
+}
+
+// Lets go of the keys of the charges that have expired since the last call.
+fn ChargeLog.release_expired(edit self, cutoff: Int) {
+  claim live(@charges, cutoff) == live(old @charges, cutoff)
+  claim adds_nothing(old @charges, @charges) and only_live_hold_keys(@charges, cutoff)
+  claim @charges.size == old @charges.size
+
+  while @expired_count < @charges.size and @charges[@expired_count].at <= cutoff {
+    invariant live(@charges, cutoff) == live(old @charges, cutoff)
+    invariant @charges.size == old @charges.size and every i in 0..@charges.size {
+      @charges[i].id == (old @charges)[i].id and @charges[i].at == (old @charges)[i].at
+    }
+
+    proof releasing_keeps_live(@charges, @expired_count, cutoff)
+    @charges[@expired_count].keys = none
+    @expired_count += 1
+  }
 }
 
 // Returns the weight that hasn't expired.
@@ -150,10 +176,17 @@ pub spec fn can_follow<K: Key + Copy + Owned>(charges: [Charge<K>], next: Charge
   next.weight > 0 and every charge in charges { charge == next or is_before(charge, next) }
 }
 
-// Whether each charge that's in `after` was in `before`, though perhaps with another weight.
+// Whether each charge that's in `after` was in `before`, though it may have lost its weight or
+// keys.
 pub spec fn adds_nothing<K: Key + Copy + Owned>(before: [Charge<K>], after: [Charge<K>]) -> Bool {
   every charge in after {
     any earlier in before { earlier.id == charge.id and earlier.at == charge.at }
+  }
+}
+
+pub spec fn only_live_hold_keys<K: Key + Copy + Owned>(charges: [Charge<K>], cutoff: Int) -> Bool {
+  every charge in charges {
+    charge.keys is none or (charge.weight > 0 and charge.at > cutoff)
   }
 }
 

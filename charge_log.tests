@@ -40,6 +40,13 @@ test "a charge is only found while it counts" {
   expect [-1, 0, 1, 3].all(id => log.find(id, 10) is none)
 }
 
+test "a charge that stays in the log lets go of its keys once it's refunded or has expired" {
+  var log = log_of([(10, 1), (20, 2), (30, 4), (40, 8)])
+  log.refund(charge_of(2, 30, 4), 5)
+  log.tidy(10)
+  expect log.charges.map(charge => charge.keys is none) == [true, false, true, false]
+}
+
 test "tidying waits until over half of the log may be dead" {
   var log = log_of([(10, 1), (20, 2), (30, 4), (40, 8)])
   log.tidy(20)

@@ -1,7 +1,9 @@
 // A log for each key that's in use, and the clearing of keys that have gone idle. A cutoff is as in
 // charge_log.stet, and each key has its own.
 
-import ./charge_log { Charge, ChargeLog, adds_nothing, can_follow, except_for, live }
+import ./charge_log {
+  Charge, ChargeLog, adds_nothing, can_follow, except_for, live, only_live_hold_keys,
+}
 
 pub type KeyLogs<K: Key + Copy + Owned> {
   pub readonly by_key: Map<K, ChargeLog<K>>,
@@ -32,7 +34,7 @@ pub fn KeyLogs.add(edit self, key: K, take charge: Charge<K>, cutoff: Int) {
       live(before, cutoff) + [charge]
     }
 
-  claim every each in stored(@by_key, key) { each == charge or before.has(each) }
+  claim can_follow(stored(@by_key, key), charge)
   claim stored(@by_key, key).size <= 2 * live(stored(@by_key, key), cutoff).size
   claim every other: K {
     other == key or stored(@by_key, other) == stored(old @by_key, other)
@@ -55,9 +57,9 @@ pub fn KeyLogs.share(self, keys: [K]) -> Frozen<List<K>> {
   claim result.value == keys
 
   if keys.first() is some(key)
-      and @by_key.get(key)?.charges.last() is some(latest)
-      and latest.keys.value == keys {
-    return latest.keys
+      and @by_key.get(key)?.charges.last()?.keys is some(latest)
+      and latest.value == keys {
+    return latest
   }
 
   Frozen.of(copy keys)
@@ -194,11 +196,12 @@ pub spec fn drops_only_dead<K: Key + Copy + Owned>(
   every key: K {
     live(stored(after, key), cutoff_of(key)) == live(stored(before, key), cutoff_of(key))
       and stored(after, key).size <= stored(before, key).size
-      and every charge in stored(after, key) { stored(before, key).has(charge) }
+      and adds_nothing(stored(before, key), stored(after, key))
   }
 }
 
-// Whether a log isn't empty, and at least half of its charges still count.
+// Whether a log isn't empty, at least half of its charges still count, and the rest hold no keys.
 pub spec fn is_compact<K: Key + Copy + Owned>(log: ChargeLog<K>, cutoff: Int) -> Bool {
   0 < log.charges.size <= 2 * live(log.charges, cutoff).size
+    and only_live_hold_keys(log.charges, cutoff)
 }

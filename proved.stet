@@ -252,7 +252,7 @@ spec fn is_entry_of(charge: Charge<Text>, receipt: Receipt<Text>) -> Bool {
   charge.id == receipt.id
     and charge.at == receipt.at.micros()
     and charge.weight == receipt.weight
-    and charge.keys.value == receipt.keys
+    and charge.keys?.value == receipt.keys
 }
 
 proof fn admitting_stays_within(ledger: [Charge<Text>], limit: Limit, next: Charge<Text>) {

@@ -10,7 +10,7 @@ must only panic explicitly
 
 part proofs/quotas
 
-import ./charge_log { Charge, except_for, held, live }
+import ./charge_log { Charge, can_follow, except_for, held, live }
 import ./key_logs { KeyLogs, busy_count, is_busy, is_compact, keeps_places, stored }
 
 // What a request costs, in whatever unit its limits use, such as calls, bytes or cents.
@@ -120,7 +120,7 @@ pub fn Keeper.admit(edit self, keys: [K], weight: Weight, now: Moment) -> Decisi
         spec after = stored(@logs.by_key, other)
         live(after, cutoff)
             == live(before, cutoff) + if keys[..done].has(other) { [charge] } else { [] }
-          and every each in after { each == charge or before.has(each) }
+          and can_follow(after, charge)
       }
 
       proof charge_log.live_members(stored((old self).logs.by_key, key), @limit_of(key).cutoff(at))
@@ -185,7 +185,7 @@ fn Keeper.find_charge(self, receipt: Receipt<K>) -> Charge<K>? {
     charge = log.find(receipt.id, @limit_of(key).cutoff(@clock)) else continue
     is_genuine = charge.at == receipt.at.micros()
       and charge.weight == receipt.weight
-      and charge.keys.value == receipt.keys
+      and charge.keys?.value == receipt.keys
 
     return if is_genuine { charge } else { none }
   }
@@ -254,7 +254,7 @@ pub fn Keeper.sweep(edit self, now: Moment) {
 
   // A charge that no longer counts holds no memory outside its log, however wide its request was.
   claim every key, log in @logs.by_key {
-    every charge in log.charges { @charges(key).has(charge) or charge.keys.value.is_empty() }
+    every charge in log.charges { @charges(key).has(charge) or charge.keys is none }
   }
 
   @clock = max(now, @clock)

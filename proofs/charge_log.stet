@@ -20,8 +20,10 @@ proof fn clearing_removes_one<K: Key + Copy + Owned>(
   cutoff: Int,
 ) {
   require is_in_order(charges), 0 <= index < charges.size
-  claim live(charges.with_item_at(index, Charge { ..charges[index], weight: 0 }), cutoff)
-    == except_for(live(charges, cutoff), charges[index])
+  claim live(
+    charges.with_item_at(index, Charge { ..charges[index], weight: 0, keys: none }),
+    cutoff,
+  ) == except_for(live(charges, cutoff), charges[index])
 
   rest = charges[..charges.size - 1]
   if index < rest.size {
@@ -29,6 +31,16 @@ proof fn clearing_removes_one<K: Key + Copy + Owned>(
   } else {
     prove except_for(live(rest, cutoff), charges[index]) == live(rest, cutoff)
   }
+}
+
+proof fn releasing_keeps_live<K: Key + Copy + Owned>(
+  charges: [Charge<K>],
+  index: Int,
+  cutoff: Int,
+) {
+  require 0 <= index < charges.size, charges[index].at <= cutoff
+  claim live(charges.with_item_at(index, Charge { ..charges[index], keys: none }), cutoff)
+    == live(charges, cutoff)
 }
 
 // Nothing from `first` on has expired, so only the refunded ones among those are dead.
