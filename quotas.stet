@@ -65,6 +65,7 @@ const first_moment = Moment.checked_from_micros(-(1 << 59)) else panic("it's in 
 
 pub fn Keeper.new(take limit_of: fn(K) -> Limit) -> Keeper<K> {
   claim identical(result.limit_of, old limit_of)
+  claim every time: Moment { result.clock <= time }  // So it believes the first time it's given.
   claim result.next_id == 0
     and result.backlog() == 0
     and every key: K { result.charges(key).size == 0 and result.log_size(key) == 0 }
