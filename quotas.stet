@@ -181,12 +181,19 @@ fn Keeper.find_charge(self, receipt: Receipt<K>) -> Charge<K>? {
   claim (result is not none) == any key in receipt.keys { @charges(key).has(receipt.charge()) }
   claim if result is some(charge) { charge == receipt.charge() }
 
-  for key in receipt.keys {
+  for done, key in receipt.keys {
+    invariant every each in receipt.keys[..done] { not @charges(each).has(receipt.charge()) }
+
     log = @logs.by_key.get(key) else continue
     charge = log.find(receipt.id, @limit_of(key).cutoff(@clock)) else continue
     is_genuine = charge.at == receipt.at.micros()
       and charge.weight == receipt.weight
       and charge.keys?.value == receipt.keys
+
+    prove every each: K { agree_by_id(@charges(key), @charges(each)) }
+    prove every each: K {
+      if @charges(each).has(receipt.charge()) { charge == receipt.charge() }
+    }
 
     return if is_genuine { charge } else { none }
   }
