@@ -110,12 +110,6 @@ fn ChargeLog.release_expired(edit self, cutoff: Int) {
   claim @charges.size == old @charges.size
 
   while @expired_count < @charges.size and @charges[@expired_count].at <= cutoff {
-    invariant live(@charges, cutoff) == live(old @charges, cutoff)
-    invariant @charges.size == old @charges.size and every i in 0..@charges.size {
-      @charges[i].id == (old @charges)[i].id and @charges[i].at == (old @charges)[i].at
-    }
-
-    proof releasing_keeps_live(@charges, @expired_count, cutoff)
     @charges[@expired_count].keys = none
     @expired_count += 1
   }

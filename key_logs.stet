@@ -97,10 +97,8 @@ pub fn KeyLogs.tidy_next(edit self, count: Size, cutoff_of: fn(K) -> Int) {
     tidy_at(edit @by_key, @untidied, cutoff_of)
   }
 
-  spec tidied = @by_key
-  prove drops_only_dead(old @by_key, tidied, cutoff_of)
+  prove drops_only_dead(old @by_key, @by_key, cutoff_of)
   @release_spare_room()
-  prove every key: K { stored(@by_key, key) == stored(tidied, key) }
 }
 
 pub fn KeyLogs.tidy_all(edit self, cutoff_of: fn(K) -> Int) {

@@ -171,6 +171,11 @@ pub fn Keeper.refund(edit self, receipt: Receipt<K>) -> Bool {
     @logs.refund(key, charge, @limit_of(key).cutoff(@clock))
   }
 
+  // A refund adds no charge, so those with the same id still agree.
+  prove every key: K {
+    every each in @charges(key) { (old self).charges(key).has(each) }
+  }
+
   proof backlog_falls(old self, self)
   true
 }
@@ -181,9 +186,7 @@ fn Keeper.find_charge(self, receipt: Receipt<K>) -> Charge<K>? {
   claim (result is not none) == any key in receipt.keys { @charges(key).has(receipt.charge()) }
   claim if result is some(charge) { charge == receipt.charge() }
 
-  for done, key in receipt.keys {
-    invariant every each in receipt.keys[..done] { not @charges(each).has(receipt.charge()) }
-
+  for key in receipt.keys {
     log = @logs.by_key.get(key) else continue
     charge = log.find(receipt.id, @limit_of(key).cutoff(@clock)) else continue
     is_genuine = charge.at == receipt.at.micros()

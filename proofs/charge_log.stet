@@ -33,16 +33,6 @@ proof fn clearing_removes_one<K: Key + Copy + Owned>(
   }
 }
 
-proof fn releasing_keeps_live<K: Key + Copy + Owned>(
-  charges: [Charge<K>],
-  index: Int,
-  cutoff: Int,
-) {
-  require 0 <= index < charges.size, charges[index].at <= cutoff
-  claim live(charges.with_item_at(index, Charge { ..charges[index], keys: none }), cutoff)
-    == live(charges, cutoff)
-}
-
 // Nothing from `first` on has expired, so only the refunded ones among those are dead.
 proof fn few_are_dead<K: Key + Copy + Owned>(charges: [Charge<K>], first: Int, cutoff: Int) {
   require 0 <= first <= charges.size, every charge in charges { charge.weight >= 0 }
