@@ -8,9 +8,11 @@ pub module
 // A server may call a keeper from a shared edit, where a panic would end the whole process.
 must only panic explicitly
 
-part proofs/quotas
+part restart, proofs/quotas
 
+import bytes { Anywhere, Bytes }
 import ./charge_log { Charge, can_follow, except_for, held, live }
+import ./envelope
 import ./key_logs { KeyLogs, busy_count, is_busy, is_compact, keeps_places, stored }
 
 // What a request costs, in whatever unit its limits use, such as calls, bytes or cents.

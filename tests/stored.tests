@@ -1,0 +1,74 @@
+// The bytes of receipts, as a user of the package sees them.
+
+import codec
+import quotas { Damaged, Keeper, Limit, Receipt, Weight }
+import ./payments { Cap, at, new_keeper, pay, spend }
+
+// Every shorter start of the bytes, every change to one byte, and every byte that could be added.
+fn damaged_copies(stored: [u8]) -> List<List<u8>> {
+  var copies = List.filled_by(stored.size, size => copy stored[..size])
+  for byte in 0..256 {
+    copies.push(stored + [u8(byte)])
+    for index in 0..stored.size {
+      var changed = copy stored
+      changed[index] = u8(byte)
+      if changed != stored { copies.push(changed) }
+    }
+  }
+
+  copies
+}
+
+fn ann_and_bo() -> (Keeper<Cap>, Receipt<Cap>) {
+  var keeper = new_keeper()
+  _ = pay(edit keeper, "ann", 300, at(12, 0))
+  bo = pay(edit keeper, "bo", 450, at(12, 5))
+  (keeper, bo)
+}
+
+test "a receipt reads back equal, and refunds its admission once" {
+  var (keeper, bo) = ann_and_bo()
+  read_back = Receipt<Cap>.from_bytes(bo.to_bytes())
+  expect read_back == bo
+  expect keeper.refund(read_back) and not keeper.refund(bo)
+}
+
+test "any receipt reads back equal" (keys: List<Cap>, weight: Weight, now: Moment) {
+  if new_keeper().admit(keys, weight, now) is :admitted(receipt) {
+    expect Receipt<Cap>.from_bytes(receipt.to_bytes()) == receipt
+  }
+}
+
+test "a damaged receipt is refused" {
+  for damaged in damaged_copies(ann_and_bo().1.to_bytes()) {
+    expect Receipt<Cap>.from_bytes(damaged) fails Damaged {}
+  }
+}
+
+test "a receipt for another type of key is refused" {
+  expect Receipt<Text>.from_bytes(ann_and_bo().1.to_bytes()) fails Damaged {}
+}
+
+// Users have stored bytes like these, so never change them to make a test pass.
+const first_receipt = "515752311f0000000000000084ad42d85d19ce87f11e0093ed66"
+  + "5247060119c20162c178d142626fc0e1583f3409b269976df5"
+
+test "a receipt that the first release wrote can still be read" {
+  stored = codec.from_hex(first_receipt) else panic("it's hex")
+  expect Receipt<Cap>.from_bytes(stored) == ann_and_bo().1
+}
+
+// This type's field is private and it has no line for Bytes, so it can't be written.
+type Handle { number: Int }
+
+fn limit_of_handle(_handle: Handle) -> Limit { Limit { capacity: 1, window: 1h } }
+
+test "keys that can't be written as bytes work for everything else" {
+  var keeper = Keeper<Handle>.new(limit_of_handle)
+  handle = Handle { number: 7 }
+  :admitted(receipt) = keeper.admit([handle], 1, at(12, 0)) else panic("there's room")
+  expect keeper.earliest_fit([handle], 1, at(12, 0)) == at(13, 0)
+  expect keeper.refund(receipt) and keeper.remaining(handle, at(12, 0)) == 1
+  keeper.sweep(at(12, 0))
+  expect keeper.key_count() == 0
+}
