@@ -110,11 +110,27 @@ pub fn Keeper.admit(edit self, keys: [K], weight: Weight, now: Moment) -> Decisi
   if at > max(now, @clock) { return :retry_at(at) }
 
   receipt = Receipt { id: @next_id, keys, weight, at }
-  @next_id += 1
+  @record(receipt)
+  :admitted(receipt)
+}
+
+// Charges an admission to all of its keys whether or not it fits, and makes it the latest one.
+fn Keeper.record(edit self, receipt: Receipt<K>) {
+  proved require receipt.id >= @next_id and receipt.at >= @clock
+  claim @next_id == receipt.id + 1 and @clock == receipt.at and identical(@limit_of, old @limit_of)
+  claim @backlog() <= max((old self).backlog(), 4 * @busy_count()) and @grew_in_proportion(old self)
+  claim every key: K {
+    @charges(key)
+      == live((old self).charges(key), @limit_of(key).cutoff(receipt.at))
+        + if receipt.weight > 0 and receipt.keys.has(key) { [receipt.charge()] } else { [] }
+  }
+
+  Receipt { id, keys, weight, at } = receipt
+  @next_id = id + 1
   @clock = at
   proof backlog_falls(old self, self)
   if weight > 0 {
-    charge = Charge { id: receipt.id, at: at.micros(), weight, keys: @logs.share(keys) }
+    charge = Charge { id, at: at.micros(), weight, keys: @logs.share(keys) }
     for done, key in keys {
       invariant @backlog() <= (old self).backlog() + 2 * done and @grew_in_proportion(old self)
       invariant every other: K {
@@ -137,7 +153,6 @@ pub fn Keeper.admit(edit self, keys: [K], weight: Weight, now: Moment) -> Decisi
   prove @backlog() <= (old self).backlog() + 2 * keys.size
   @logs.tidy_next(2 * keys.size, key => @limit_of(key).cutoff(at))
   prove @backlog() <= max((old self).backlog(), 4 * @busy_count())
-  :admitted(receipt)
 }
 
 // Gives an admission's weight back to all of its keys, and returns whether that freed any. It's
