@@ -21,7 +21,7 @@ pub fn run_with_ledger(
   // The keeper counts just what the ledger has in the current window.
   claim agree(result.0, key, result.1, limit)
 
-  // So `remaining` can't find a key over its capacity, and a weight of 0 always fits.
+  // So a keeper that wasn't restored never has a key over its capacity.
   claim every time: Moment {
     if time >= result.0.clock { result.0.used(key, time) <= limit.capacity }
   }

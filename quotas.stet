@@ -84,6 +84,11 @@ pub fn Keeper.admit(edit self, keys: [K], weight: Weight, now: Moment) -> Decisi
   claim (result is :admitted(_)) == (old self).fits(keys, weight, start)
   claim result is :admitted(_) or identical(self, old self)
 
+  // No weight is admitted that leaves a key over its capacity, whatever the keeper held before.
+  claim if result is :admitted(_) and weight > 0 {
+    every key in keys { @used(key, @clock) <= @limit_of(key).capacity }
+  }
+
   // The quoted time is the first at which it fits, and "never" means at no time at all.
   claim if result is :retry_at(quoted) {
     quoted > start and @first_fits_at(keys, weight, start, quoted)
@@ -232,6 +237,9 @@ pub fn Keeper.earliest_fit(self, keys: [K], weight: Weight, now: Moment) -> Mome
     @never_fits(keys, weight, start)
   }
 
+  // This fits even if a restore has left a key over its capacity.
+  if weight == 0 { return max(now, @clock) }
+
   var earliest = max(now, @clock).micros()
   for done, key in keys {
     invariant earliest >= start.micros()
@@ -258,14 +266,15 @@ pub fn Keeper.earliest_fit(self, keys: [K], weight: Weight, now: Moment) -> Mome
   Moment.checked_from_micros(earliest)
 }
 
-// Returns the most weight that the key has room for.
+// Returns the most weight that the key has room for, which is 0 if a restore has left it over its
+// capacity.
 pub fn Keeper.remaining(self, key: K, now: Moment) -> Weight {
-  claim result == @limit_of(key).capacity - @used(key, max(now, @clock))
+  claim result == max(0, @limit_of(key).capacity - @used(key, max(now, @clock)))
 
   limit = @limit_of(key)
   log = @logs.by_key.get(key) else return limit.capacity
-  room = limit.capacity - log.held_at(limit.cutoff(max(now, @clock)))
-  Weight.of(room) else panic("a key never holds more than its capacity")
+  used = log.held_at(limit.cutoff(max(now, @clock)))
+  if used < limit.capacity { Int(limit.capacity - used) } else { 0 }
 }
 
 // Moves the clock up to `now`, and forgets every key that has nothing left in its window. It looks
@@ -329,7 +338,7 @@ internal spec fn Keeper.used(self, key: K, time: Moment) -> Int {
 }
 
 internal spec fn Keeper.fits(self, keys: [K], weight: Int, time: Moment) -> Bool {
-  every key in keys { @used(key, time) + weight <= @limit_of(key).capacity }
+  weight == 0 or every key in keys { @used(key, time) + weight <= @limit_of(key).capacity }
 }
 
 // From `start` on, the request fits at `first` and at every later time, and at no earlier one.

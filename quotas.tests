@@ -104,6 +104,30 @@ test "a capacity of 0 blocks a key" {
   expect keeper.admit([0], 1, at(0s)) == :never_fits
 }
 
+test "a key that's over its capacity has no room, and admits only a weight of 0" {
+  var keeper = new_keeper()
+  for id in 0..3 {
+    keeper.record(Receipt { id, keys: ann, weight: 6, at: at(id * 10s) })
+  }
+
+  expect ann.map(key => keeper.remaining(key, at(20s))) == [0, 7]
+  expect keeper.admit(ann, 1, at(20s)) == :retry_at(at(70s))
+  expect keeper.admit(ann, 5, at(20s)) == :retry_at(at(80s))
+  expect keeper.earliest_fit(ann, 0, at(20s)) == at(20s)
+  expect keeper.spend(ann, 0, at(20s)).at == at(20s)
+}
+
+test "a key can be over its capacity by more than an Int holds" {
+  most = Int.max_value()
+  var keeper = Keeper<Int>.new(same_limit(_, Limit { capacity: most, window: 1m }))
+  for id in 0..4 {
+    keeper.record(Receipt { id, keys: [0], weight: most, at: at(id * 1s) })
+  }
+
+  expect keeper.remaining(0, at(3s)) == 0
+  expect keeper.admit([0], 1, at(3s)) == :retry_at(at(63s))
+}
+
 test "a refund frees every limit, once" {
   var keeper = new_keeper()
   first = keeper.spend(ann, 5, at(0s))
