@@ -61,6 +61,13 @@ pub fn ChargeLog.find(self, id: Int, cutoff: Int) -> Charge<K>? {
   if charge.id == id and charge.weight > 0 and charge.at > cutoff { charge } else { none }
 }
 
+// Returns the charges that still count.
+pub fn ChargeLog.counting(self, cutoff: Int) -> List<Charge<K>> {
+  claim result == live(@charges, cutoff)
+
+  @charges.filter(charge => charge.weight > 0 and charge.at > cutoff)
+}
+
 // Takes a charge back, if it still counts. The whole charge has to match, so one that's been
 // refunded already isn't found.
 pub fn ChargeLog.refund(edit self, charge: Charge<K>, cutoff: Int) {

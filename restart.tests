@@ -27,3 +27,50 @@ test "a receipt is read just if its weight and time are in range" {
     expect Receipt<Int>.from_bytes(stored) fails Damaged {}
   }
 }
+
+fn limit_of(_key: Int) -> Limit { Limit { capacity: 3, window: 1h } }
+
+fn second(count: Int) -> Moment { Moment.epoch() + count * 1s }
+
+// Restores a save whose admissions have these numbers and times.
+fn restore_forged(clock: Int, next_id: Int, admissions: [(Int, Int)]) -> Keeper<Int> {
+  snapshot = Snapshot {
+    clock: second(clock),
+    next_id,
+    admissions: admissions.map(((id, time)) => Receipt {
+      ..receipt_numbered(id),
+      at: second(time),
+    }),
+  }
+
+  Keeper.restore(envelope.wrap(:save, bytes.encode(snapshot)), limit_of)
+}
+
+test "a save whose numbers or times are out of order is damaged" {
+  expect restore_forged(5, 2, [(0, 5), (1, 5)]).remaining(1, second(5)) == 1
+  expect restore_forged(5, 2, [(1, 5), (0, 5)]) fails Damaged {}
+  expect restore_forged(5, 2, [(1, 5), (1, 5)]) fails Damaged {}
+  expect restore_forged(5, 2, [(0, 5), (1, 4)]) fails Damaged {}
+  expect restore_forged(5, 2, [(0, 5), (1, 6)]) fails Damaged {}
+  expect restore_forged(5, 2, [(0, 5), (2, 5)]) fails Damaged {}
+  expect restore_forged(5, 2, [(each(-1, Int.max_value()), 5)]) fails Damaged {}
+}
+
+test "a save can't leave a keeper without numbers" {
+  expect restore_forged(0, each(-1, number_limit + 1, Int.max_value()), []) fails Damaged {}
+  expect restore_forged(0, number_limit, []).admit([1], 1, second(0)) is :admitted(_)
+}
+
+test "no change to a save's contents causes a panic, even with a good checksum" {
+  save = restore_forged(5, 3, [(0, 1), (2, 5)]).save()
+  contents = envelope.unwrap(:save, save) else panic("it's intact")
+  for index in 0..contents.size {
+    for byte in 0..256 {
+      var changed = copy contents
+      changed[index] = u8(byte)
+      var keeper = Keeper<Int>.restore(envelope.wrap(:save, changed), limit_of) catch _ { continue }
+      expect keeper.admit([1], 0, second(0)) is :admitted(_)
+      expect Keeper<Int>.restore(keeper.save(), limit_of).save() == keeper.save()
+    }
+  }
+}

@@ -1,8 +1,8 @@
-// The bytes of receipts, as a user of the package sees them.
+// The bytes of saves and receipts, as a user of the package sees them.
 
 import codec
 import quotas { Damaged, Keeper, Limit, Receipt, Weight }
-import ./payments { Cap, at, new_keeper, pay, spend }
+import ./payments { Cap, Caps, at, limit_of, new_keeper, pay, spend }
 
 // Every shorter start of the bytes, every change to one byte, and every byte that could be added.
 fn damaged_copies(stored: [u8]) -> List<List<u8>> {
@@ -45,17 +45,51 @@ test "a damaged receipt is refused" {
   }
 }
 
-test "a receipt for another type of key is refused" {
-  expect Receipt<Text>.from_bytes(ann_and_bo().1.to_bytes()) fails Damaged {}
+fn restore(save: [u8]) -> Keeper<Cap> { Keeper.restore(save, limit_of(_, Caps {})) }
+
+test "a damaged save is refused" {
+  for damaged in damaged_copies(ann_and_bo().0.save()) { expect restore(damaged) fails Damaged {} }
+}
+
+test "a save isn't a receipt, and a receipt isn't a save" {
+  (keeper, bo) = ann_and_bo()
+  expect Receipt<Cap>.from_bytes(keeper.save()) fails Damaged {}
+  expect restore(bo.to_bytes()) fails Damaged {}
+}
+
+test "other bytes are neither" (other: List<u8>) {
+  expect Receipt<Cap>.from_bytes(other) fails Damaged {}
+  expect restore(other) fails Damaged {}
+}
+
+fn limit_of_text(_key: Text) -> Limit { Limit { capacity: 1, window: 1h } }
+
+test "a save or a receipt for another type of key is refused" {
+  (keeper, bo) = ann_and_bo()
+  expect Receipt<Text>.from_bytes(bo.to_bytes()) fails Damaged {}
+  expect Keeper<Text>.restore(keeper.save(), limit_of_text) fails Damaged {}
 }
 
 // Users have stored bytes like these, so never change them to make a test pass.
 const first_receipt = "515752311f0000000000000084ad42d85d19ce87f11e0093ed66"
   + "5247060119c20162c178d142626fc0e1583f3409b269976df5"
 
+const first_save = "51575331470000000000000083f91a0b3c07631e0093ed6652470602a204ad"
+  + "42d85d19ce87f11e00f00b5552470600192c0162c178d143616e6ec0e1581e"
+  + "0093ed665247060119c20162c178d142626fc0e158d5a79ac2de26b7df"
+
 test "a receipt that the first release wrote can still be read" {
   stored = codec.from_hex(first_receipt) else panic("it's hex")
   expect Receipt<Cap>.from_bytes(stored) == ann_and_bo().1
+}
+
+test "a save that the first release wrote can still be read" {
+  var keeper = restore(codec.from_hex(first_save) else panic("it's hex"))
+  expect keeper.clock == at(12, 5)
+  expect [Cap.card("ann"), :card("bo"), :all].map(key => keeper.remaining(key, at(12, 5)))
+    == [200, 50, 450]
+  expect keeper.refund(ann_and_bo().1)
+  expect pay(edit keeper, "cy", 1, at(12, 5)).id == 2
 }
 
 // This type's field is private and it has no line for Bytes, so it can't be written.

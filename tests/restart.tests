@@ -1,0 +1,93 @@
+// Restarts, crashes and changes of limits.
+
+import quotas { Keeper, Limit, Receipt }
+import ./payments { Cap, Caps, at, keys_of, limit_of, new_keeper, pay, spend }
+
+fn restart(keeper: Keeper<Cap>, caps: Caps = Caps {}) -> Keeper<Cap> {
+  Keeper.restore(keeper.save(), limit_of(_, caps))
+}
+
+test "spending and receipts outlive a restart" {
+  var before = new_keeper()
+  _ = pay(edit before, "ann", 300, at(12, 0))
+  stored = pay(edit before, "bo", 450, at(12, 5)).to_bytes()
+
+  var keeper = restart(before)
+  expect keeper.clock == at(12, 5)
+  expect keeper.remaining(:all, at(12, 10)) == 450
+  expect keeper.admit(keys_of("ann"), 300, at(12, 10)) == :retry_at(at(13, 0))
+  expect pay(edit keeper, "cy", 100, at(12, 10)).id == 2
+
+  bo = Receipt<Cap>.from_bytes(stored)
+  expect keeper.refund(bo) and not keeper.refund(bo)
+  expect keeper.remaining(:all, at(12, 10)) == 800
+}
+
+test "the clock and the numbers outlive a restart when nothing else does" {
+  var before = new_keeper()
+  ann = pay(edit before, "ann", 300, at(12, 0))
+  expect before.refund(ann)
+  before.sweep(at(15, 0))
+
+  var keeper = restart(before)
+  expect keeper.key_count() == 0 and not keeper.refund(ann)
+  next = pay(edit keeper, "ann", 500, at(12, 0))
+  expect next.at == at(15, 0) and next.id == 1
+}
+
+test "a new keeper is still new after a restart" {
+  var keeper = restart(new_keeper())
+  expect keeper.clock == new_keeper().clock
+  expect pay(edit keeper, "ann", 500, at(12, 0)).id == 0
+}
+
+test "a restore keeps a clock that's far in the future" {
+  var keeper = new_keeper()
+  keeper.sweep(at(1_000_000, 0))
+  expect restart(keeper).earliest_fit(keys_of("ann"), 1, at(12, 0)) == at(1_000_000, 0)
+}
+
+test "a lower capacity forgives nothing" {
+  var before = new_keeper()
+  _ = pay(edit before, "ann", 200, at(12, 0))
+  second = pay(edit before, "ann", 200, at(12, 10))
+  _ = pay(edit before, "ann", 100, at(12, 20))
+
+  var keeper = restart(before, Caps { card: Limit { capacity: 250, window: 1h } })
+  ann = keys_of("ann")
+  now = at(12, 30)
+  expect keeper.remaining(:card("ann"), now) == 0
+  expect keeper.admit(ann, 0, now) is :admitted(_)
+  expect keeper.admit(ann, 251, now) == :never_fits
+  expect keeper.admit(ann, 100, now) == :retry_at(at(13, 10))
+  expect keeper.refund(second)
+  expect keeper.remaining(:card("ann"), now) == 0
+  expect keeper.admit(ann, 100, now) == :retry_at(at(13, 0))
+}
+
+test "a restored admission counts against all of its keys, by their new windows" {
+  var before = new_keeper()
+  first = spend(edit before, [:card("ann")], 100, at(10, 0))
+  second = pay(edit before, "ann", 200, at(10, 30))
+  _ = spend(edit before, [:card("ann")], 50, at(12, 0))
+
+  var longer = restart(before, Caps { card: Limit { capacity: 500, window: 3h } })
+  expect longer.remaining(:card("ann"), at(12, 0)) == 250
+  expect not longer.refund(first)
+
+  var shorter = restart(before, Caps { all: Limit { capacity: 1200, window: 1h } })
+  expect keys_of("ann").map(key => shorter.remaining(key, at(12, 0))) == [450, 1200]
+  expect not shorter.refund(second)
+}
+
+test "a save holds no limits, and nothing that has expired or been refunded" {
+  var busy = new_keeper()
+  var quiet = Keeper<Cap>.new(limit_of(_, Caps { card: Limit { capacity: 7, window: 1m } }))
+  _ = pay(edit busy, "ann", 300, at(12, 0))
+  expect busy.refund(pay(edit busy, "bo", 450, at(35, 0)))
+  for _ in 0..2 { _ = pay(edit quiet, "ann", 0, at(12, 0)) }
+
+  _ = pay(edit busy, "cy", 5, at(36, 0))
+  _ = pay(edit quiet, "cy", 5, at(36, 0))
+  expect busy.save() == quiet.save()
+}
