@@ -9,6 +9,16 @@ Damaged is Shown {
   fn text(self) -> LogLine { "the stored bytes are damaged" }
 }
 
+// The receipts since a save can't all have come from the keeper that made it. The one with this
+// number shares it with another, or is dated before the save's clock or a lower number.
+pub data Conflict { id: Int }
+
+Conflict is Shown {
+  fn text(self) -> LogLine {
+    "receipt {@id} conflicts with the save or with another receipt"
+  }
+}
+
 // What a save holds. Each admission is there once, with all of its keys, in the order of their
 // numbers.
 data Snapshot<K: Key + Copy + Owned> { clock: Moment, next_id: Int, admissions: List<Receipt<K>> }
@@ -43,15 +53,23 @@ pub fn Keeper.save<K: Key + Copy + Owned + Bytes<Anywhere>>(self) -> List<u8> {
   envelope.wrap(:save, bytes.encode(@snapshot()))
 }
 
-// Makes a keeper from a save. The limits needn't be the ones that it had, and each admission counts
-// against all of its keys by their new windows.
+// Makes a keeper from a save, and from the receipts that were given out and refunded since. Either
+// list may be in any order, repeat itself, reach back before the save or skip numbers, and a
+// refunded receipt counts as given out too.
+//
+// The limits needn't be the old ones. Each admission counts against all of its keys by their new
+// windows, even if that leaves one over its capacity.
 pub fn Keeper.restore<K: Key + Copy + Owned + Bytes<Anywhere>>(
   save: [u8],
   take limit_of: fn(K) -> Limit,
-) -> Keeper<K> fails Damaged {
+  given_out: [Receipt<K>],
+  refunded: [Receipt<K>],
+) -> Keeper<K> fails Damaged | Conflict {
   contents = envelope.unwrap(:save, save) else fail Damaged {}
   snapshot = bytes.try_decode<Snapshot<K>>(contents) else fail Damaged {}
-  Keeper.from_snapshot(snapshot, limit_of)
+  var keeper = Keeper.from_snapshot(snapshot, limit_of)
+  keeper.catch_up(given_out, refunded)
+  keeper
 }
 
 fn Keeper.snapshot(self) -> Snapshot<K> {
@@ -90,4 +108,20 @@ fn Keeper.from_snapshot(snapshot: Snapshot<K>, take limit_of: fn(K) -> Limit) ->
   keeper.next_id = snapshot.next_id
   keeper.sweep(snapshot.clock)
   keeper
+}
+
+// Charges the admissions that came after this keeper's latest, and then makes the refunds. It may
+// fail partway, so it's only for a keeper that's then dropped.
+fn Keeper.catch_up(edit self, given_out: [Receipt<K>], refunded: [Receipt<K>]) fails Conflict {
+  var later = given_out.filter(receipt => receipt.id >= @next_id)
+    + refunded.filter(receipt => receipt.id >= @next_id)
+  later.sort_by_int(receipt => receipt.id)
+  later.dedup()
+  for receipt in later {
+    if receipt.id < @next_id or receipt.at < @clock { fail Conflict { id: receipt.id } }
+    @record(receipt)
+  }
+
+  for receipt in refunded { _ = @refund(receipt) }
+  @sweep(@clock)
 }

@@ -43,7 +43,7 @@ fn restore_forged(clock: Int, next_id: Int, admissions: [(Int, Int)]) -> Keeper<
     }),
   }
 
-  Keeper.restore(envelope.wrap(:save, bytes.encode(snapshot)), limit_of)
+  Keeper.restore(envelope.wrap(:save, bytes.encode(snapshot)), limit_of, [], [])
 }
 
 test "a save whose numbers or times are out of order is damaged" {
@@ -68,9 +68,12 @@ test "no change to a save's contents causes a panic, even with a good checksum" 
     for byte in 0..256 {
       var changed = copy contents
       changed[index] = u8(byte)
-      var keeper = Keeper<Int>.restore(envelope.wrap(:save, changed), limit_of) catch _ { continue }
+      var keeper = Keeper<Int>.restore(envelope.wrap(:save, changed), limit_of, [], []) catch _ {
+        continue
+      }
+
       expect keeper.admit([1], 0, second(0)) is :admitted(_)
-      expect Keeper<Int>.restore(keeper.save(), limit_of).save() == keeper.save()
+      expect Keeper<Int>.restore(keeper.save(), limit_of, [], []).save() == keeper.save()
     }
   }
 }

@@ -1,10 +1,10 @@
 // Restarts, crashes and changes of limits.
 
-import quotas { Keeper, Limit, Receipt }
+import quotas { Conflict, Damaged, Keeper, Limit, Receipt }
 import ./payments { Cap, Caps, at, keys_of, limit_of, new_keeper, pay, spend }
 
 fn restart(keeper: Keeper<Cap>, caps: Caps = Caps {}) -> Keeper<Cap> {
-  Keeper.restore(keeper.save(), limit_of(_, caps))
+  Keeper.restore(keeper.save(), limit_of(_, caps), [], [])
 }
 
 test "spending and receipts outlive a restart" {
@@ -90,4 +90,93 @@ test "a save holds no limits, and nothing that has expired or been refunded" {
   _ = pay(edit busy, "cy", 5, at(36, 0))
   _ = pay(edit quiet, "cy", 5, at(36, 0))
   expect busy.save() == quiet.save()
+}
+
+// A save that holds receipt 0, and receipts 0 to 4. The first was refunded after the save.
+fn crash() -> (List<u8>, List<Receipt<Cap>>) {
+  var keeper = new_keeper()
+  var receipts: List<Receipt<Cap>> = [pay(edit keeper, "ann", 300, at(12, 0))]
+  save = keeper.save()
+  receipts.push(pay(edit keeper, "bo", 450, at(12, 5)))
+  expect keeper.refund(receipts[0])
+  receipts.push(pay(edit keeper, "ann", 500, at(12, 10)))
+  receipts.push(pay(edit keeper, "ann", 0, at(12, 15)))
+  receipts.push(pay(edit keeper, "cy", 200, at(12, 20)))
+  (save, receipts)
+}
+
+fn restore(save: [u8], given_out: [Receipt<Cap>], refunded: [Receipt<Cap>]) -> Keeper<Cap> {
+  Keeper.restore(save, limit_of(_, Caps {}), given_out, refunded)
+}
+
+test "the receipts and refunds since a save make up for a crash" {
+  (save, receipts) = crash()
+  var keeper = restore(save, [4, 2, 0, 1, 2].map(id => receipts[id]), [receipts[0]])
+  now = at(12, 20)
+  expect keeper.clock == now
+  expect [Cap.card("ann"), :card("bo"), :all].map(key => keeper.remaining(key, now)) == [0, 50, 50]
+  expect not keeper.refund(receipts[0])
+  expect keeper.admit(keys_of("ann"), 1, now) == :retry_at(at(13, 10))
+  expect pay(edit keeper, "cy", 50, now).id == 5
+}
+
+test "a later receipt is charged even if it doesn't fit" {
+  (save, receipts) = crash()
+  var keeper = restore(save, [4, 2, 0, 1, 2].map(id => receipts[id]), [])
+  expect keeper.remaining(:all, at(12, 20)) == 0
+  expect keeper.admit(keys_of("ann"), 1, at(12, 20)) == :retry_at(at(36, 0))
+}
+
+test "a refunded receipt counts as given out, and leaves no key stored" {
+  (save, receipts) = crash()
+  var keeper = restore(save, [], [receipts[4], receipts[0], receipts[4]])
+  expect keeper.clock == at(12, 20) and keeper.key_count() == 0
+  expect pay(edit keeper, "cy", 500, at(12, 20)).id == 5
+}
+
+test "a receipt from before the save isn't charged again, even under a longer window" {
+  var before = new_keeper()
+  expired = spend(edit before, [:card("ann")], 100, at(10, 0))
+  refunded = spend(edit before, [:card("ann")], 20, at(12, 0))
+  expect before.refund(refunded)
+
+  caps = Caps { card: Limit { capacity: 500, window: 3h } }
+  keeper = Keeper<Cap>.restore(before.save(), limit_of(_, caps), [expired, refunded], [])
+  expect keeper.remaining(:card("ann"), at(12, 0)) == 500
+}
+
+// Returns another keeper's receipt for a payment of 20 by Bo.
+fn foreign_receipt(id: Int, now: Moment) -> Receipt<Cap> {
+  var other = new_keeper()
+  for _ in 0..id { _ = spend(edit other, [], 0, now) }
+  pay(edit other, "bo", 20, now)
+}
+
+test "receipts that can't have come from one keeper conflict" {
+  (save, receipts) = crash()
+  bo = receipts[1]
+  foreign = each(foreign_receipt(1, at(12, 5)), foreign_receipt(2, at(12, 1)))
+  expect restore(save, [bo, foreign], []) fails Conflict(conflict) and conflict.id == foreign.id
+  expect restore(save, [foreign, bo, foreign], []) fails Conflict { .. }
+  expect restore(save, [bo], [foreign]) fails Conflict { .. }
+  expect restore(save, [], [bo, foreign]) fails Conflict { .. }
+}
+
+test "a later receipt conflicts if it's dated before the save's clock, and not if it's at it" {
+  (save, _) = crash()
+  early = foreign_receipt(1, each(at(11, 0), at(12, 0) - 1us))
+  expect restore(save, [early], []) fails Conflict { id: 1 }
+  expect restore(save, [], [early]) fails Conflict { id: 1 }
+  expect restore(save, [foreign_receipt(1, at(12, 0))], []).remaining(:all, at(12, 0)) == 880
+}
+
+test "another keeper's receipt that's numbered before the save changes nothing" {
+  (save, receipts) = crash()
+  foreign = foreign_receipt(0, each(at(11, 0), at(12, 0), at(13, 0)))
+  expect restore(save, [receipts[0], foreign], [foreign]).save() == save
+}
+
+test "damage is reported before a conflict" {
+  (save, _) = crash()
+  expect restore(save[1..], [foreign_receipt(1, at(11, 0))], []) fails Damaged {}
 }

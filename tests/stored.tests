@@ -45,7 +45,7 @@ test "a damaged receipt is refused" {
   }
 }
 
-fn restore(save: [u8]) -> Keeper<Cap> { Keeper.restore(save, limit_of(_, Caps {})) }
+fn restore(save: [u8]) -> Keeper<Cap> { Keeper.restore(save, limit_of(_, Caps {}), [], []) }
 
 test "a damaged save is refused" {
   for damaged in damaged_copies(ann_and_bo().0.save()) { expect restore(damaged) fails Damaged {} }
@@ -67,7 +67,7 @@ fn limit_of_text(_key: Text) -> Limit { Limit { capacity: 1, window: 1h } }
 test "a save or a receipt for another type of key is refused" {
   (keeper, bo) = ann_and_bo()
   expect Receipt<Text>.from_bytes(bo.to_bytes()) fails Damaged {}
-  expect Keeper<Text>.restore(keeper.save(), limit_of_text) fails Damaged {}
+  expect Keeper<Text>.restore(keeper.save(), limit_of_text, [], []) fails Damaged {}
 }
 
 // Users have stored bytes like these, so never change them to make a test pass.
