@@ -6,24 +6,47 @@ import random
 
 type Key = Int where 0 <= it < 6
 
-const capacities = [3, 3, 8, 20, 60, 0]
-const windows = [1, 4, 4, 15, 90, 2]
+const key_count = 6
 
-fn limit_of(key: Key) -> Limit {
-  Limit { capacity: capacities[key], window: windows[key] * 1us }
+// A keeper starts with the usual limits, and a restore may change them.
+table Limits | capacities: [Int; 6] | windows: [Int; 6] {
+  usual      | [3, 3, 8, 20, 60, 0] | [1, 4, 4, 15, 90, 2]
+  lower      | [1, 0, 4, 5, 12, 0]  | [1, 4, 4, 15, 90, 2]
+  longer     | [3, 3, 8, 20, 60, 9] | [30, 9, 90, 40, 95, 20]
+  shorter    | [9, 3, 2, 20, 30, 4] | [1, 2, 1, 3, 10, 1]
+}
+
+fn limit_of(key: Key, limits: Limits) -> Limit {
+  Limit { capacity: limits.capacities[key], window: limits.windows[key] * 1us }
 }
 
 fn moment(time: Int) -> Moment { Moment.epoch() + time * 1us }
 
-data Admission { keys: List<Key>, weight: Int, time: Int, is_refunded: Bool = false }
+data Admission { id: Int, keys: List<Key>, weight: Int, time: Int, is_refunded: Bool = false }
 
-type Model { admissions: List<Admission> = [], clock: Int = Int.min_value() }
+fn admission_of(receipt: Receipt<Key>) -> Admission {
+  Admission {
+    id: receipt.id,
+    keys: receipt.keys,
+    weight: receipt.weight,
+    time: receipt.at.micros(),
+  }
+}
+
+type Model {
+  limits: Limits = :usual,
+  admissions: List<Admission> = [],
+  clock: Int = Int.min_value(),
+  next_id: Int = 0,
+}
 
 // Returns the key's unrefunded weight in the window that ends with this time.
 fn Model.used(self, key: Key, time: Int) -> Int {
   var used = 0
   for each in @admissions {
-    if time - windows[key] < each.time <= time and not each.is_refunded and each.keys.has(key) {
+    if time - @limits.windows[key] < each.time <= time
+        and not each.is_refunded
+        and each.keys.has(key) {
       used += each.weight
     }
   }
@@ -34,18 +57,61 @@ fn Model.used(self, key: Key, time: Int) -> Int {
 fn Model.earliest_fit(self, keys: [Key], weight: Int, now: Int) -> Int? {
   start = max(now, @clock)
   for time in start..start + 100 {
-    if keys.all(key => @used(key, time) + weight <= capacities[key]) { return time }
+    if weight == 0 or keys.all(key => @used(key, time) + weight <= @limits.capacities[key]) {
+      return time
+    }
   }
 
   none
 }
 
+fn Model.counts(self, admission: Admission) -> Bool {
+  is_in_window = admission.keys.any(key => admission.time + @limits.windows[key] > @clock)
+  is_in_window and admission.weight > 0 and not admission.is_refunded
+}
+
+fn Model.refund(edit self, receipt: Receipt<Key>) -> Bool {
+  index = @admissions.find(admission_of(receipt)) else return false
+  has_freed = @counts(@admissions[index])
+  @admissions[index].is_refunded = true
+  has_freed
+}
+
+fn Model.saved(self) -> Model {
+  Model { ..self, admissions: @admissions.filter(admission => @counts(admission)) }
+}
+
+fn Model.restored(
+  self,
+  limits: Limits,
+  given_out: [Receipt<Key>],
+  refunded: [Receipt<Key>],
+) -> Model {
+  var model = Model { ..self, limits }
+  for receipt in given_out + refunded {
+    if receipt.id >= @next_id {
+      model.admissions.push_unique(admission_of(receipt))
+      model.clock = max(model.clock, receipt.at.micros())
+      model.next_id = max(model.next_id, receipt.id + 1)
+    }
+  }
+
+  for receipt in refunded { _ = model.refund(receipt) }
+  model
+}
+
 // A keeper and a model that are given the same calls.
 type Trial {
-  keeper: Keeper<Key> = Keeper.new(limit_of),
+  keeper: Keeper<Key> = Keeper.new(limit_of(_, Limits.usual)),
   model: Model = Model {},
   receipts: List<Receipt<Key>> = [],
   now: Int = 0,
+
+  // What a caller would have stored, in case of a crash.
+  save: List<u8> = Keeper<Key>.new(limit_of(_, Limits.usual)).save(),
+  saved_model: Model = Model {},
+  given_out: List<Receipt<Key>> = [],
+  refunded: List<Receipt<Key>> = [],
 }
 
 type SmallWeight = Int where 0 <= it <= 9
@@ -61,9 +127,13 @@ fn Trial.take_step(edit self, step: Step) {
     :sweep => @sweep()
   }
 
-  for key in 0..capacities.size {
+  @expect_same_room()
+}
+
+fn Trial.expect_same_room(self) {
+  for key in 0..key_count {
     used = @model.used(key, max(@now, @model.clock))
-    expect @keeper.remaining(key, moment(@now)) == capacities[key] - used
+    expect @keeper.remaining(key, moment(@now)) == max(0, @model.limits.capacities[key] - used)
   }
 }
 
@@ -77,9 +147,12 @@ fn Trial.request(edit self, keys: [Key], weight: SmallWeight) {
       time = max(@now, @model.clock)
       expect expected == time
       expect receipt.keys == keys and receipt.weight == weight and receipt.at == moment(time)
+      expect receipt.id == @model.next_id
       @receipts.push(receipt)
-      @model.admissions.push(Admission { keys, weight, time })
+      @given_out.push(receipt)
+      @model.admissions.push(Admission { id: @model.next_id, keys, weight, time })
       @model.clock = time
+      @model.next_id += 1
 
       // Another keeper gives the same number, time and weight to a request for just some of the
       // keys.
@@ -100,26 +173,30 @@ fn Trial.request(edit self, keys: [Key], weight: SmallWeight) {
 }
 
 fn Trial.refund(edit self, index: Int) {
-  clock = @model.clock
-  edit admission = @model.admissions[index]
-  is_in_window = admission.keys.any(key => admission.time + windows[key] > clock)
-  expected = is_in_window and admission.weight > 0 and not admission.is_refunded
-  admission.is_refunded = true
-  expect @keeper.refund(@receipts[index]) == expected
+  receipt = @receipts[index]
+  has_freed = @keeper.refund(receipt)
+  expect has_freed == @model.refund(receipt)
+  if has_freed { @refunded.push(receipt) }
 }
 
 fn Trial.sweep(edit self) {
   @keeper.sweep(moment(@now))
   @model.clock = max(@now, @model.clock)
+  @expect_no_idle_key()
+}
+
+fn Trial.expect_no_idle_key(self) {
   var busy_count = 0
-  for key in 0..capacities.size { busy_count += Int(@model.used(key, @model.clock) > 0) }
+  for key in 0..key_count { busy_count += Int(@model.used(key, @model.clock) > 0) }
   expect @keeper.key_count() == busy_count
 }
 
 // The fullest window always ends at some admission's time.
 fn Trial.expect_no_window_overfull(self) {
   for admission in @model.admissions {
-    for key in admission.keys { expect @model.used(key, admission.time) <= capacities[key] }
+    for key in admission.keys {
+      expect @model.used(key, admission.time) <= @model.limits.capacities[key]
+    }
   }
 }
 
@@ -129,18 +206,104 @@ test "a keeper agrees with the model" (steps: List<Step>) {
   trial.expect_no_window_overfull()
 }
 
+fn random_step(edit rng: random.Rng) -> Step {
+  match rng.below(41) {
+    0..=23 => :request(List.filled_by(1 + rng.below(3), _ => rng.below(5)), rng.below(5))
+    24..=27 => :refund(u8(rng.below(20)))
+    28 => :sweep
+    else => :shift_time(rng.below(7) - 2)
+  }
+}
+
 // Generated lists are short, and seldom fill the larger limits.
 test "a keeper agrees with the model over long, busy runs" {
   var rng = random.new(each(0..6)), trial = Trial {}
+  for _ in 0..600 { trial.take_step(random_step(edit rng)) }
+  trial.expect_no_window_overfull()
+  expect 100 < trial.receipts.size < 320  // Plenty were admitted, and plenty refused.
+}
+
+fn Trial.take_save(edit self) {
+  @save = @keeper.save()
+  @saved_model = @model.saved()
+}
+
+// Returns the receipts in another order and with some repeated, after a trip through bytes.
+fn jumbled(receipts: [Receipt<Key>], edit rng: random.Rng) -> List<Receipt<Key>> {
+  var stored = receipts.map(receipt => receipt.to_bytes())
+  stored.append(stored.filter(_ => rng.below(4) == 0))
+  rng.shuffle(edit stored)
+  stored.map(each => Receipt<Key>.from_bytes(each))
+}
+
+// The lists are never cleared, so they reach back before the save.
+fn Trial.restored_keeper(self, limits: Limits, edit rng: random.Rng) -> Keeper<Key> {
+  given_out = jumbled(@given_out, edit rng)
+  refunded = jumbled(@refunded, edit rng)
+  Keeper.restore(@save, limit_of(_, limits), given_out, refunded)
+}
+
+// Restores the last save, perhaps after losing some of the stored receipts and refunds.
+fn Trial.crash(edit self, limits: Limits, is_lossy: Bool, edit rng: random.Rng) {
+  if is_lossy {
+    @given_out.retain(_ => rng.below(3) > 0)
+    @refunded.retain(_ => rng.below(3) > 0)
+  }
+
+  @keeper = @restored_keeper(limits, edit rng)
+  @model = @saved_model.restored(limits, @given_out, @refunded)
+  expect @keeper.clock.micros() == max(@model.clock, -(1 << 59))
+  @expect_same_room()
+  @expect_no_idle_key()
+}
+
+type Event = step(Step) | save | crash(Limits, Bool)
+
+test "a keeper agrees with the model through crashes and changes of limits" (
+  events: List<Event>,
+  seed: u32,
+) {
+  var rng = random.new(seed), trial = Trial {}
+  for event in events {
+    match event {
+      :step(step) => trial.take_step(step)
+      :save => trial.take_save()
+      :crash(limits, is_lossy) => trial.crash(limits, is_lossy, edit rng)
+    }
+  }
+}
+
+test "a keeper agrees with the model over long, busy runs with crashes" {
+  var rng = random.new(each(0..6)), trial = Trial {}, overfull_count = 0
   for _ in 0..600 {
-    trial.take_step(match rng.below(41) {
-      0..=23 => :request(List.filled_by(1 + rng.below(3), _ => rng.below(5)), rng.below(5))
-      24..=27 => :refund(u8(rng.below(20)))
-      28 => :sweep
-      else => :shift_time(rng.below(7) - 2)
-    })
+    match rng.below(25) {
+      0 => trial.take_save()
+      1 => trial.crash(Limits.all[rng.below(Limits.all.size)], rng.below(2) == 0, edit rng)
+      else => trial.take_step(random_step(edit rng))
+    }
+
+    model = trial.model
+    for key in 0..key_count {
+      overfull_count += Int(model.used(key, model.clock) > model.limits.capacities[key])
+    }
+  }
+
+  expect overfull_count > 0 and trial.refunded.size > 0
+}
+
+// The model isn't told of the restores, so it goes on answering as the original would.
+test "with the same limits and all receipts, a restored keeper answers as the original would" {
+  var rng = random.new(each(0..6)), trial = Trial {}
+  for _ in 0..600 {
+    step = random_step(edit rng)
+    trial.take_step(step)
+    if step is :sweep or rng.below(30) == 0 { trial.take_save() }
+    if rng.below(15) == 0 {
+      restored = trial.restored_keeper(:usual, edit rng)
+      expect restored.clock == trial.keeper.clock and restored.save() == trial.keeper.save()
+      trial.keeper = restored
+    }
   }
 
   trial.expect_no_window_overfull()
-  expect 100 < trial.receipts.size < 320  // Plenty were admitted, and plenty refused.
 }
