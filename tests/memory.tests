@@ -61,6 +61,19 @@ test "memory comes back when a burst on one key is refunded" {
   })
 }
 
+test "a restored keeper holds no memory for a burst that has since expired or been refunded" {
+  is_refunded = each(false, true)
+  expect_memory_back((edit keeper) => {
+    save = keeper.save()
+    burst = List.filled_by(burst_size / 2, key => keeper.spend([key], at(0s)))
+    last = keeper.spend([0], at(if is_refunded { 0s } else { 1s }))
+    refunded = if is_refunded { burst[..] } else { [] }
+    keeper = Keeper.restore(save, limit_of, burst + [last], refunded) catch _ {
+      panic("they're from one keeper")
+    }
+  })
+}
+
 // A thousand keys, which begin with key 0 and are a little different for each batch.
 fn batch_keys(batch: Int) -> List<Int> {
   List.filled_by(1000, index => if index == 0 { 0 } else { batch + index })

@@ -77,3 +77,16 @@ test "any receipt is settled in time that follows its keys, whichever keeper mad
   expect keeper.refund(own) == (offered != request)
   expect not keeper.refund(foreign)
 }
+
+test "a request for very many keys is saved once, and is quick to restore and refund" {
+  var keeper = Keeper<Text>.new(limit_of)
+  first_save = keeper.save()
+  keys = List.filled_by(count, n => "{n}")
+  receipt = Request { keys }.admit_to(edit keeper)
+  expect keeper.save().size < receipt.to_bytes().size + 100
+
+  var restored =
+    Keeper<Text>.restore(each(first_save, keeper.save()), limit_of, [receipt, receipt], [])
+  expect keys.all(key => restored.remaining(key, at(0s)) == count - 1)
+  expect restored.refund(receipt)
+}

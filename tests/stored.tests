@@ -1,5 +1,6 @@
 // The bytes of saves and receipts, as a user of the package sees them.
 
+import bytes { Bytes }
 import codec
 import quotas { Damaged, Keeper, Limit, Receipt, Weight }
 import ./payments { Cap, Caps, at, limit_of, new_keeper, pay, spend }
@@ -105,4 +106,28 @@ test "keys that can't be written as bytes work for everything else" {
   expect keeper.refund(receipt) and keeper.remaining(handle, at(12, 0)) == 1
   keeper.sweep(at(12, 0))
   expect keeper.key_count() == 0
+}
+
+// A key as one release of a program has it, and as the next does.
+data OldAccount is Bytes { number: Int }
+
+data Account { name: Text }
+
+Account is Bytes {
+  version = 2
+  fn upgrade(take old: OldAccount) -> Account { Account { name: "account {old.number}" } }
+}
+
+fn limit_of_old_account(_key: OldAccount) -> Limit { Limit { capacity: 5, window: 1h } }
+fn limit_of_account(_key: Account) -> Limit { Limit { capacity: 5, window: 1h } }
+
+test "stored keys are upgraded when their type has a new version" {
+  var before = Keeper<OldAccount>.new(limit_of_old_account)
+  :admitted(receipt) =
+    before.admit([OldAccount { number: 7 }], 2, at(12, 0)) else panic("there's room")
+
+  var keeper = Keeper<Account>.restore(before.save(), limit_of_account, [], [])
+  expect keeper.remaining(Account { name: "account 7" }, at(12, 0)) == 3
+  expect Keeper<Account>.restore(keeper.save(), limit_of_account, [], []).save() == keeper.save()
+  expect keeper.refund(Receipt<Account>.from_bytes(receipt.to_bytes()))
 }
