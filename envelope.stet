@@ -7,6 +7,8 @@
 //
 // Numbers are little-endian. Anyone can work out a CRC, so this doesn't stop a forgery.
 
+part proofs/envelope
+
 import crc
 
 // Stored bytes have these labels, so they can never change. A new format needs a new one.
@@ -19,6 +21,8 @@ const header_size = 12
 const checksum_size = 8
 
 pub fn wrap(kind: Kind, contents: [u8]) -> List<u8> {
+  claim is_intact(kind, result) and contents_of(result) == contents
+
   var wrapped = List<u8>()
   wrapped.reserve(header_size + contents.size + checksum_size)
   wrapped.put_le32(kind.label)
@@ -30,11 +34,32 @@ pub fn wrap(kind: Kind, contents: [u8]) -> List<u8> {
 
 // Returns the contents, or none if these bytes aren't a whole, unchanged envelope of this kind.
 pub fn unwrap(kind: Kind, wrapped: [u8]) -> [u8]? {
+  claim (result is not none) == is_intact(kind, wrapped)
+  claim if result is some(contents) { contents == contents_of(wrapped) }
+
   end = wrapped.size - checksum_size
   if end < header_size { return none }
 
-  is_intact = wrapped.le32(0) == kind.label
+  is_whole = wrapped.le32(0) == kind.label
     and wrapped.le64(4) == u64(end - header_size)
     and wrapped.le64(end) == crc.crc64(0, wrapped[..end])
-  if is_intact { wrapped[header_size..end] } else { none }
+  if is_whole { wrapped[header_size..end] } else { none }
+}
+
+// The claims are written in these terms.
+
+pub spec fn is_intact(kind: Kind, wrapped: [u8]) -> Bool {
+  end = wrapped.size - checksum_size
+  end >= header_size
+    and wrapped.load_le32(0) == kind.label
+    and wrapped.load_le64(4) == end - header_size
+    and wrapped.load_le64(end) == crc.crc64_of(0, wrapped[..end])
+}
+
+pub spec fn contents_of(wrapped: [u8]) -> [u8] {
+  if wrapped.size < header_size + checksum_size {
+    []
+  } else {
+    wrapped[header_size..wrapped.size - checksum_size]
+  }
 }

@@ -131,7 +131,7 @@ fn Keeper.record(edit self, receipt: Receipt<K>) {
   }
 
   Receipt { id, keys, weight, at } = receipt
-  @next_id = id + 1
+  @next_id = id.checked_add(1) else panic("no keeper gives out this many numbers")
   @clock = at
   proof backlog_falls(old self, self)
   if weight > 0 {
@@ -150,6 +150,14 @@ fn Keeper.record(edit self, receipt: Receipt<K>) {
       proof charge_log.live_members(stored((old self).logs.by_key, key), @limit_of(key).cutoff(at))
       spec previous = self
       @logs.add(key, charge, @limit_of(key).cutoff(at))
+
+      // Only the new charge has its id, so those with the same id still agree.
+      prove every other: K {
+        every each in live(stored(@logs.by_key, other), @limit_of(other).cutoff(at)) {
+          each == charge or (each.id < id and (old self).charges(other).has(each))
+        }
+      }
+
       proof backlog_rises_by_two(previous, self, key)
     }
   }
@@ -165,7 +173,7 @@ fn Keeper.record(edit self, receipt: Receipt<K>) {
 // weight or no keys, or had left all of its windows by the keeper's clock.
 pub fn Keeper.refund(edit self, receipt: Receipt<K>) -> Bool {
   claim result == any key in receipt.keys { (old self).charges(key).has(receipt.charge()) }
-  claim @clock == old @clock
+  claim @clock == old @clock and @next_id == old @next_id
 
   // It takes this admission's charge from each of its keys, and touches nothing else.
   claim every key: K {
@@ -281,7 +289,7 @@ pub fn Keeper.remaining(self, key: K, now: Moment) -> Weight {
 // at all the keys. Admissions clear a few each, so this is only needed to free memory promptly when
 // traffic drops.
 pub fn Keeper.sweep(edit self, now: Moment) {
-  claim @clock == max(now, old @clock)
+  claim @clock == max(now, old @clock) and @next_id == old @next_id
   claim every key: K {
     @charges(key) == live((old self).charges(key), @limit_of(key).cutoff(@clock))
   }
@@ -296,6 +304,13 @@ pub fn Keeper.sweep(edit self, now: Moment) {
 
   @clock = max(now, @clock)
   @logs.tidy_all(key => @limit_of(key).cutoff(@clock))
+
+  // A sweep adds no charge, so those with the same id still agree.
+  prove every key: K {
+    every each in live(stored(@logs.by_key, key), @limit_of(key).cutoff(@clock)) {
+      (old self).charges(key).has(each)
+    }
+  }
 }
 
 // Returns how many keys are stored, including idle ones that haven't been cleared yet.

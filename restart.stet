@@ -21,7 +21,11 @@ Conflict is Shown {
 
 // What a save holds. Each admission is there once, with all of its keys, in the order of their
 // numbers.
-data Snapshot<K: Key + Copy + Owned> { clock: Moment, next_id: Int, admissions: List<Receipt<K>> }
+internal data Snapshot<K: Key + Copy + Owned> {
+  clock: Moment,
+  next_id: Int,
+  admissions: List<Receipt<K>>,
+}
 
 // These lines are private, so users can only store a value with its checksum. `is_saved` records
 // the versions of any records in the keys, so that their `upgrade` functions work.
@@ -50,6 +54,8 @@ pub fn Receipt.from_bytes<K: Key + Copy + Owned + Bytes<Anywhere>>(stored: [u8])
 // Returns bytes for `Keeper.restore`. They hold the clock, the next receipt number and each
 // admission that still counts against some key, but no limits.
 pub fn Keeper.save<K: Key + Copy + Owned + Bytes<Anywhere>>(self) -> List<u8> {
+  claim Snapshot<K>.from_bytes(result) == @snapshot()
+
   envelope.wrap(:save, bytes.encode(@snapshot()))
 }
 
@@ -65,28 +71,71 @@ pub fn Keeper.restore<K: Key + Copy + Owned + Bytes<Anywhere>>(
   given_out: [Receipt<K>],
   refunded: [Receipt<K>],
 ) -> Keeper<K> fails Damaged | Conflict {
-  contents = envelope.unwrap(:save, save) else fail Damaged {}
-  snapshot = bytes.try_decode<Snapshot<K>>(contents) else fail Damaged {}
+  claim if Snapshot<K>.from_bytes(save) is some(snapshot) and snapshot.is_valid() {
+    if can_follow_on(given_out + refunded, snapshot.next_id, snapshot.clock) {
+      succeeds
+        and identical(result.limit_of, old limit_of)
+        and result.is_restored_from(snapshot, given_out, refunded)
+    } else {
+      fails Conflict
+    }
+  } else {
+    fails Damaged
+  }
+
+  // No idle key is stored.
+  claim if succeeds {
+    every key, log in result.logs.by_key {
+      is_compact(log, result.limit_of(key).cutoff(result.clock))
+    }
+  }
+
+  snapshot = Snapshot<K>.from_bytes(save) else fail Damaged {}
   var keeper = Keeper.from_snapshot(snapshot, limit_of)
   keeper.catch_up(given_out, refunded)
   keeper
 }
 
+fn Snapshot.from_bytes<K: Key + Copy + Owned + Bytes<Anywhere>>(save: [u8]) -> Snapshot<K>? {
+  bytes.try_decode<Snapshot<K>>(try envelope.unwrap(:save, save))
+}
+
 fn Keeper.snapshot(self) -> Snapshot<K> {
+  claim result.is_of(self)
+
   var charges = List<Charge<K>>()
-  for key, log in @logs.by_key { charges.append(log.counting(@limit_of(key).cutoff(@clock))) }
+  for key, log in @logs.by_key {
+    invariant every each: K {
+      _rest.has(each) or every charge in @charges(each) { charges.has(charge) }
+    }
+
+    invariant every charge in charges { @has_charge(charge) }
+
+    charges.append(log.counting(@limit_of(key).cutoff(@clock)))
+  }
 
   // This goes by ids, since comparing whole charges could take as long as their lists of keys.
-  charges.sort_by_int(charge => charge.id)
-  charges.dedup_by(charge => charge.id)
-  Snapshot {
-    clock: @clock,
-    next_id: @next_id,
-    admissions: charges.map(charge => receipt_of(charge)),
+  spec all = charges
+  prove every a in all {
+    every b in all { a.id != b.id or a == b }
   }
+
+  charges.sort_by_int(charge => charge.id)
+  proof one_for_each_id(charges)
+  charges.dedup_by(charge => charge.id)
+  prove every charge in all { charges.has(charge) }
+  prove every charge in charges { @has_charge(charge) }
+  admissions = charges.map(charge => receipt_of(charge))
+  prove every i in 0..charges.size {
+    admissions[i].charge() == charges[i] and admissions[i].id == charges[i].id
+  }
+
+  Snapshot { clock: @clock, next_id: @next_id, admissions }
 }
 
 fn receipt_of<K: Key + Copy + Owned>(charge: Charge<K>) -> Receipt<K> {
+  claim result.charge() == charge
+
   keys = charge.keys else panic("a charge that counts has its keys")
   weight = Weight.of(charge.weight) else panic("a charge that counts has some weight")
   at = Moment.checked_from_micros(charge.at) else panic("a charge's time came from a Moment")
@@ -95,16 +144,22 @@ fn receipt_of<K: Key + Copy + Owned>(charge: Charge<K>) -> Receipt<K> {
 
 fn Keeper.from_snapshot(snapshot: Snapshot<K>, take limit_of: fn(K) -> Limit) -> Keeper<K>
     fails Damaged {
-  if not (0 <= snapshot.next_id <= number_limit) { fail Damaged {} }
-
-  var keeper = Keeper.new(limit_of)
-  for receipt in snapshot.admissions {
-    is_in_order = keeper.next_id <= receipt.id < snapshot.next_id
-      and keeper.clock <= receipt.at <= snapshot.clock
-    if not is_in_order { fail Damaged {} }
-    keeper.record(receipt)
+  claim succeeds == snapshot.is_valid()
+  claim if succeeds {
+    identical(result.limit_of, old limit_of)
+      and result.clock == snapshot.clock
+      and result.next_id == snapshot.next_id
+      and result.is_charged_for(snapshot.admissions, [])
   }
 
+  is_in_range = 0 <= snapshot.next_id <= number_limit
+    and snapshot.admissions.all(
+      receipt => receipt.id < snapshot.next_id and receipt.at <= snapshot.clock
+    )
+  if not is_in_range { fail Damaged {} }
+
+  var keeper = Keeper.new(limit_of)
+  keeper.replay(snapshot.admissions) catch _ { fail Damaged {} }
   keeper.next_id = snapshot.next_id
   keeper.sweep(snapshot.clock)
   keeper
@@ -113,15 +168,219 @@ fn Keeper.from_snapshot(snapshot: Snapshot<K>, take limit_of: fn(K) -> Limit) ->
 // Charges the admissions that came after this keeper's latest, and then makes the refunds. It may
 // fail partway, so it's only for a keeper that's then dropped.
 fn Keeper.catch_up(edit self, given_out: [Receipt<K>], refunded: [Receipt<K>]) fails Conflict {
-  var later = given_out.filter(receipt => receipt.id >= @next_id)
-    + refunded.filter(receipt => receipt.id >= @next_id)
-  later.sort_by_int(receipt => receipt.id)
-  later.dedup()
-  for receipt in later {
+  claim succeeds == can_follow_on(given_out + refunded, old @next_id, old @clock)
+  claim if succeeds {
+    identical(@limit_of, old @limit_of)
+      and @goes_on_from(given_out + refunded, old @next_id, old @clock)
+      and every key: K, charge: Charge<K> {
+        @charges(key).has(charge)
+          == (@is_in_window(key, charge)
+            and ((old self).charges(key).has(charge)
+              or (charge.id >= old @next_id and lists(given_out, key, charge)))
+            and not lists(refunded, key, charge))
+      }
+      and every key, log in @logs.by_key { is_compact(log, @limit_of(key).cutoff(@clock)) }
+  }
+
+  later = numbered_from(@next_id, given_out + refunded)
+  proof order_shows_conflicts(given_out + refunded, later, @next_id, @clock)
+  @replay(later)
+  spec replayed = self
+  prove @goes_on_from(given_out + refunded, old @next_id, old @clock)
+  prove every key: K, charge: Charge<K> {
+    lists(later, key, charge)
+      == (charge.id >= old @next_id
+        and (lists(given_out, key, charge) or lists(refunded, key, charge)))
+  }
+
+  for done, receipt in refunded {
+    invariant identical(@limit_of, old @limit_of)
+      and @clock == replayed.clock
+      and @next_id == replayed.next_id
+    invariant every key: K, charge: Charge<K> {
+      @charges(key).has(charge)
+        == (replayed.charges(key).has(charge) and not lists(refunded[..done], key, charge))
+    }
+
+    _ = @refund(receipt)
+  }
+
+  @sweep(@clock)
+}
+
+// Returns the receipts from this number on, in order. One that's repeated is kept once, unless a
+// different one has its number too.
+fn numbered_from<K: Key + Copy + Owned>(
+  first_id: Int,
+  take receipts: List<Receipt<K>>,
+) -> List<Receipt<K>> {
+  claim is_selection(result, old receipts, first_id)
+
+  receipts.retain(receipt => receipt.id >= first_id)
+  receipts.sort_by_int(receipt => receipt.id)
+  receipts.dedup()
+  receipts
+}
+
+// Charges each admission in turn, and fails at the first one that's out of order.
+fn Keeper.replay(edit self, receipts: [Receipt<K>]) fails Conflict {
+  claim succeeds == are_in_order(receipts, old @next_id, old @clock)
+  claim if succeeds {
+    identical(@limit_of, old @limit_of)
+      and @goes_on_from(receipts, old @next_id, old @clock)
+      and every key: K, charge: Charge<K> {
+        @charges(key).has(charge)
+          == (@is_in_window(key, charge)
+            and ((old self).charges(key).has(charge) or lists(receipts, key, charge)))
+      }
+  }
+
+  for done, receipt in receipts {
+    invariant identical(@limit_of, old @limit_of)
+    invariant @next_id == if done == 0 { old @next_id } else { receipts[done - 1].id + 1 }
+    invariant @clock == if done == 0 { old @clock } else { receipts[done - 1].at }
+    invariant @next_id >= old @next_id and @clock >= old @clock
+    invariant are_in_order(receipts[..done], old @next_id, old @clock)
+    invariant every each in receipts[..done] { each.id < @next_id and each.at <= @clock }
+    invariant every key: K, charge: Charge<K> {
+      @charges(key).has(charge)
+        == (@is_in_window(key, charge)
+          and ((old self).charges(key).has(charge) or lists(receipts[..done], key, charge)))
+    }
+
     if receipt.id < @next_id or receipt.at < @clock { fail Conflict { id: receipt.id } }
     @record(receipt)
   }
+}
 
-  for receipt in refunded { _ = @refund(receipt) }
-  @sweep(@clock)
+// The claims are written in these terms.
+
+// Whether this has the keeper's clock and next number, and just the admissions that count against
+// some key, once each.
+internal spec fn Snapshot.is_of(self, keeper: Keeper<K>) -> Bool {
+  @clock == keeper.clock
+    and @next_id == keeper.next_id
+    and every key: K {
+      every charge in keeper.charges(key) {
+        any receipt in @admissions { receipt.charge() == charge }
+      }
+    }
+    and every receipt in @admissions { keeper.has_charge(receipt.charge()) }
+    and every j in 0..@admissions.size {
+      every i in 0..j { @admissions[i].id < @admissions[j].id }
+    }
+}
+
+internal spec fn Keeper.has_charge(self, charge: Charge<K>) -> Bool {
+  any key: K { @charges(key).has(charge) }
+}
+
+internal spec fn Snapshot.is_valid(self) -> Bool {
+  0 <= @next_id <= number_limit
+    and are_in_order(@admissions, 0, first_moment)
+    and every receipt in @admissions { receipt.id < @next_id and receipt.at <= @clock }
+}
+
+// Whether the receipts' numbers rise and their times never fall, starting from these.
+internal spec fn are_in_order<K: Key + Copy + Owned>(
+  receipts: [Receipt<K>],
+  next_id: Int,
+  clock: Moment,
+) -> Bool {
+  every receipt in receipts { receipt.id >= next_id and receipt.at >= clock }
+    and every j in 0..receipts.size {
+      every i in 0..j {
+        receipts[i].id < receipts[j].id and receipts[i].at <= receipts[j].at
+      }
+    }
+}
+
+// Whether the receipts that are numbered from `next_id` on could have come from one keeper, which
+// had this clock when that was its next number.
+internal spec fn can_follow_on<K: Key + Copy + Owned>(
+  receipts: [Receipt<K>],
+  next_id: Int,
+  clock: Moment,
+) -> Bool {
+  every this in receipts {
+    if this.id >= next_id {
+      this.at >= clock and every that in receipts {
+        if that.id == this.id { that == this } else { that.id < this.id or that.at >= this.at }
+      }
+    }
+  }
+}
+
+// Whether the keeper's next number and clock are the least that come after these ones and after the
+// receipts that are numbered from `next_id` on.
+internal spec fn Keeper.goes_on_from(
+  self,
+  receipts: [Receipt<K>],
+  next_id: Int,
+  clock: Moment,
+) -> Bool {
+  @next_id >= next_id
+    and @clock >= clock
+    and every receipt in receipts {
+      if receipt.id >= next_id { receipt.id < @next_id and receipt.at <= @clock }
+    }
+    and ((@next_id == next_id and @clock == clock) or any last in receipts {
+      last.id >= next_id and @next_id == last.id + 1 and @clock == last.at
+    })
+}
+
+internal spec fn Keeper.is_restored_from(
+  self,
+  snapshot: Snapshot<K>,
+  given_out: [Receipt<K>],
+  refunded: [Receipt<K>],
+) -> Bool {
+  @goes_on_from(given_out + refunded, snapshot.next_id, snapshot.clock)
+    and every key: K, charge: Charge<K> {
+      was_admitted = lists(snapshot.admissions, key, charge)
+        or (charge.id >= snapshot.next_id and lists(given_out, key, charge))
+      @charges(key).has(charge)
+        == (was_admitted and @is_in_window(key, charge) and not lists(refunded, key, charge))
+    }
+}
+
+// Whether `selected` has the receipts from this number on, in order, with no two alike side by
+// side.
+spec fn is_selection<K: Key + Copy + Owned>(
+  selected: [Receipt<K>],
+  receipts: [Receipt<K>],
+  first_id: Int,
+) -> Bool {
+  every receipt in selected { receipts.has(receipt) and receipt.id >= first_id }
+    and every receipt in receipts { receipt.id < first_id or selected.has(receipt) }
+    and selected.sorted((a, b) => a.id < b.id)
+    and every i in 1..selected.size { selected[i - 1] != selected[i] }
+}
+
+// Whether each key is charged for just those admissions that name it, are in its window and weren't
+// refunded.
+internal spec fn Keeper.is_charged_for(
+  self,
+  admitted: [Receipt<K>],
+  refunded: [Receipt<K>],
+) -> Bool {
+  every key: K, charge: Charge<K> {
+    @charges(key).has(charge)
+      == (@is_in_window(key, charge)
+        and lists(admitted, key, charge)
+        and not lists(refunded, key, charge))
+  }
+}
+
+internal spec fn Keeper.is_in_window(self, key: K, charge: Charge<K>) -> Bool {
+  charge.weight > 0 and charge.at > @limit_of(key).cutoff(@clock)
+}
+
+// Whether one of the receipts is for this charge to this key.
+internal spec fn lists<K: Key + Copy + Owned>(
+  receipts: [Receipt<K>],
+  key: K,
+  charge: Charge<K>,
+) -> Bool {
+  any receipt in receipts { receipt.charge() == charge and receipt.keys.has(key) }
 }

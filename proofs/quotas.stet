@@ -31,3 +31,37 @@ proof fn backlog_rises_by_two<K: Key + Copy + Owned>(before: Keeper<K>, after: K
     waiting == waited
   }
 }
+
+proof fn one_for_each_id<K: Key + Copy + Owned>(charges: [Charge<K>]) {
+  require charges.sorted((a, b) => a.id < b.id)
+
+  spec kept = charges.deduped_by(charge => charge.id)
+  claim every charge in kept { charges.has(charge) }
+  claim every charge in charges {
+    any each in kept { each.id == charge.id }
+  }
+
+  claim every j in 0..kept.size {
+    every i in 0..j { kept[i].id < kept[j].id }
+  }
+
+  if charges.size > 0 { one_for_each_id(charges[..charges.size - 1]) }
+}
+
+// Once the receipts are sorted, any conflict shows as two that are out of order.
+proof fn order_shows_conflicts<K: Key + Copy + Owned>(
+  receipts: [Receipt<K>],
+  selected: [Receipt<K>],
+  next_id: Int,
+  clock: Moment,
+) {
+  require is_selection(selected, receipts, next_id)
+  claim are_in_order(selected, next_id, clock) == can_follow_on(receipts, next_id, clock)
+
+  if can_follow_on(receipts, next_id, clock) {
+    prove every i in 1..selected.size { selected[i - 1].id < selected[i].id }
+    prove every j in 0..selected.size {
+      every i in 0..j { selected[i].id <= selected[j - 1].id }
+    }
+  }
+}
