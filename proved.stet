@@ -1,6 +1,9 @@
 // Laws about several calls. This file is only here for its proofs, and users can't import it.
 
+part proofs/restart_laws
+
 import ./charge_log { Charge, except_for, held, live }
+import ./envelope { is_damaged_copy }
 import ./quotas { Conflict, Damaged, Decision, Keeper, Limit, Receipt, Weight }
 
 // A call with any arguments at all: times needn't be in order, and receipts needn't be genuine.
@@ -276,9 +279,4 @@ proof fn refunding_stays_within(ledger: [Charge<Text>], limit: Limit, refunded: 
 
 proof fn refunding_commutes(ledger: [Charge<Text>], cutoff: Int, refunded: Charge<Text>) {
   claim live(except_for(ledger, refunded), cutoff) == except_for(live(ledger, cutoff), refunded)
-}
-
-pub fn restart(keeper: Keeper<Text>, take limit_of: fn(Text) -> Limit) -> Keeper<Text>
-    fails Damaged | Conflict {
-  Keeper.restore(keeper.save(), limit_of, [], [])
 }

@@ -12,8 +12,8 @@ pub spec fn is_damaged_copy(damaged: [u8], original: [u8]) -> Bool {
 }
 
 pub proof fn damage_is_noticed(kind: Kind, original: [u8], damaged: [u8]) {
-  require is_intact(kind, original), is_damaged_copy(damaged, original)
-  claim not is_intact(kind, damaged)
+  require is_intact(kind, original)
+  claim if is_damaged_copy(damaged, original) { not is_intact(kind, damaged) }
 
   prove every index in 0..original.size {
     if damaged.size == original.size and damaged[index] != original[index] {
