@@ -1,10 +1,13 @@
 // Laws about several calls. This file is only here for its proofs, and users can't import it.
 
-part proofs/restart_laws
+part proofs/restart_laws, proofs/crash_law
 
 import ./charge_log { Charge, except_for, held, live }
 import ./envelope { is_damaged_copy }
-import ./quotas { Conflict, Damaged, Decision, Keeper, Limit, Receipt, Weight }
+import ./quotas {
+  Conflict, Damaged, Decision, Keeper, Limit, Receipt, Snapshot, Weight, are_in_order,
+  can_follow_on, lists,
+}
 
 // A call with any arguments at all: times needn't be in order, and receipts needn't be genuine.
 pub type Call = admit(List<Text>, Weight, Moment) | refund(Receipt<Text>) | sweep(Moment)

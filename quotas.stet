@@ -41,7 +41,7 @@ Receipt is Equal
 // Each key has one limit, which `limit_of` gives, and a log of its own.
 pub type Keeper<K: Key + Copy + Owned> {
   pub readonly limit_of: fn(K) -> Limit,
-  logs: KeyLogs<K>,
+  internal readonly logs: KeyLogs<K>,
   internal readonly next_id: Int,
 
   // The latest time of any admission or sweep. A supplied time that's earlier is taken to be this
@@ -322,7 +322,7 @@ fn Limit.cutoff(self, now: Moment) -> Int { now.micros() - @window.micros() }
 
 // The claims are written in these terms.
 
-spec fn Receipt.charge(self) -> Charge<K> {
+internal spec fn Receipt.charge(self) -> Charge<K> {
   Charge { id: @id, at: @at.micros(), weight: @weight, keys: Frozen.of(@keys) }
 }
 

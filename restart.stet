@@ -96,7 +96,9 @@ pub fn Keeper.restore<K: Key + Copy + Owned + Bytes<Anywhere>>(
   keeper
 }
 
-fn Snapshot.from_bytes<K: Key + Copy + Owned + Bytes<Anywhere>>(save: [u8]) -> Snapshot<K>? {
+internal fn Snapshot.from_bytes<K: Key + Copy + Owned + Bytes<Anywhere>>(
+  save: [u8],
+) -> Snapshot<K>? {
   bytes.try_decode<Snapshot<K>>(try envelope.unwrap(:save, save))
 }
 

@@ -76,3 +76,9 @@ pub proof fn except_for_twice<K: Key + Copy + Owned>(charges: [Charge<K>], remov
   claim except_for(except_for(charges, removed), removed) == except_for(charges, removed)
   claim not except_for(charges, removed).has(removed)
 }
+
+pub proof fn live_ids_rise<K: Key + Copy + Owned>(log: ChargeLog<K>, cutoff: Int) {
+  claim live(log.charges, cutoff).strictly_sorted((a, b) => a.id < b.id)
+
+  live_is_in_order(log.charges, cutoff)
+}
