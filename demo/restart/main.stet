@@ -1,0 +1,54 @@
+// Spending caps that outlive the process. Each run carries on from the files that the last one
+// left.
+
+import bytes { Bytes }
+import io
+import quotas { Keeper, Limit, Receipt, Weight }
+
+type Cap = card(Text) | all_cards
+
+Cap is Bytes
+
+table limit_of(cap: Cap) -> Limit {
+  :card(_)   => Limit { capacity: 500, window: 1h }
+  :all_cards => Limit { capacity: 1200, window: 24h }
+}
+
+fn receipts_in(folder: Path) -> List<Receipt<Cap>> {
+  io.make_folders(folder)
+  ids = io.list_names(folder).filter_map(name => name.to_int())  // A crash can leave other files.
+  ids.map(id => Receipt<Cap>.from_bytes(io.read("{folder}/{id}")))
+}
+
+// If this fails, stop. A new keeper in its place would give everyone a fresh allowance.
+fn start() -> Keeper<Cap> {
+  save = io.read("save") catch io.Error { reason: :missing, .. } {
+    Keeper<Cap>.new(limit_of).save()
+  }
+
+  Keeper.restore(save, limit_of, receipts_in("paid"), receipts_in("refunded"))
+}
+
+// Returns the payment's number, which is all that a client should be given.
+fn pay(edit keeper: Keeper<Cap>, card: Str, dollars: Weight) -> Int? {
+  :admitted(receipt) =
+    keeper.admit([:card(card), :all_cards], dollars, Clock.now()) else return none
+  io.save("paid/{receipt.id}", receipt.to_bytes())  // Store it first,
+  Console.print("charging {card} ${dollars}")       // and then act on it.
+  receipt.id
+}
+
+fn refund(edit keeper: Keeper<Cap>, id: Int) {
+  receipt = Receipt<Cap>.from_bytes(io.read("paid/{id}"))
+  if keeper.refund(receipt) {
+    io.save("refunded/{id}", receipt.to_bytes())           // Store it first,
+    Console.print("${receipt.weight} may be spent again")  // and then act on it.
+  }
+}
+
+fn main() {
+  var keeper = start()
+  _ = pay(edit keeper, "ann", 300)
+  io.save("save", keeper.save())  // Do this now and then.
+  if pay(edit keeper, "bo", 450) is some(id) { refund(edit keeper, id) }
+}
