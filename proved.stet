@@ -81,12 +81,6 @@ pub fn request_and_retry(
   claim if result.0 is :retry_at(quoted) { (result.1 is :admitted(_)) == (retry >= quoted) }
   claim if result.0 is :never_fits { result.1 is :never_fits }
 
-  prove every time: Moment {
-    if keeper.clock <= time <= now and keeper.fits(keys, weight, time) {
-      keeper.fits(keys, weight, now)
-    }
-  }
-
   first = keeper.admit(keys, weight, now)
   second = keeper.admit(keys, weight, retry)
   (first, second)

@@ -116,6 +116,12 @@ pub fn Keeper.admit(edit self, keys: [K], weight: Weight, now: Moment) -> Decisi
 
   receipt = Receipt { id: @next_id, keys, weight, at }
   @record(receipt)
+
+  // Each key now holds what it would have held anyway, and this weight.
+  prove every key in keys {
+    weight == 0 or @used(key, at) == (old self).used(key, at) + weight
+  }
+
   :admitted(receipt)
 }
 

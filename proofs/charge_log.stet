@@ -79,6 +79,4 @@ pub proof fn except_for_twice<K: Key + Copy + Owned>(charges: [Charge<K>], remov
 
 pub proof fn live_ids_rise<K: Key + Copy + Owned>(log: ChargeLog<K>, cutoff: Int) {
   claim live(log.charges, cutoff).strictly_sorted((a, b) => a.id < b.id)
-
-  live_is_in_order(log.charges, cutoff)
 }

@@ -54,9 +54,6 @@ pub fn crash_and_restore(
 
   snapshot = Snapshot<Text>.from_bytes(save) else return proof_only(false)
   proof snapshot_is_faithful(saved, snapshot)
-  prove if is_complete {
-    can_follow_on(stored.given_out + stored.refunded, saved.next_id, saved.clock)
-  }
 
   restored = Keeper<Text>.restore(
     save, keeper.limit_of, stored.given_out, stored.refunded,
@@ -227,6 +224,7 @@ proof fn restored_is_alike(
   }
 
   prove every key: Text { restored.charges(key) == original.charges(key) } by {
+    // Both lists are in order, so having the same members makes them equal.
     charges_are_in_order(restored, key)
     charges_are_in_order(original, key)
     same_members_sorted(restored.charges(key), original.charges(key), (a, b) => a.id < b.id)

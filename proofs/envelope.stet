@@ -29,13 +29,5 @@ proof fn change_is_noticed(kind: Kind, original: [u8], index: Int, byte: u8) {
   claim not is_intact(kind, original.with_item_at(index, byte))
 
   end = original.size - checksum_size
-  changed = original.with_item_at(index, byte)
-  if index < end {
-    crc.crc64_shows_change(0, original[..end], index, byte)
-    prove changed[..end] == original[..end].with_item_at(index, byte)
-    prove changed.load_le64(end) == original.load_le64(end)
-  } else {
-    prove changed[..end] == original[..end]
-    prove changed.load_le64(end) != original.load_le64(end)
-  }
+  if index < end { crc.crc64_shows_change(0, original[..end], index, byte) }
 }

@@ -57,11 +57,4 @@ proof fn order_shows_conflicts<K: Key + Copy + Owned>(
 ) {
   require is_selection(selected, receipts, next_id)
   claim are_in_order(selected, next_id, clock) == can_follow_on(receipts, next_id, clock)
-
-  if can_follow_on(receipts, next_id, clock) {
-    prove every i in 1..selected.size { selected[i - 1].id < selected[i].id }
-    prove every j in 0..selected.size {
-      every i in 0..j { selected[i].id <= selected[j - 1].id }
-    }
-  }
 }
