@@ -24,5 +24,5 @@ None.
 - Keys needn't be ordered, though the spec says "ordered keys".
 - Receipts that are numbered below a save's next number never conflict, with each other or with the save. One that's listed as refunded frees weight only if it's equal to a saved admission.
 - A restore that has both a damaged save and receipts that conflict fails for the damage.
-- Bytes with a good checksum are still damaged if no keeper could have written them, as when their admissions are out of order or their keys are of another type. That includes a count of more than 2^62 admissions, which would take 146 years at one a nanosecond, and could leave a keeper with no numbers to give out.
+- Bytes with a good checksum are still damaged if no keeper could have written them, as when their admissions are out of order or their keys can't be read as the keeper's type. That includes a count of more than 2^62 admissions, which would take 146 years at one a nanosecond, and could leave a keeper with no numbers to give out.
 - A restored keeper stores no idle keys.

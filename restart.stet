@@ -2,7 +2,7 @@
 
 part of quotas
 
-// The bytes aren't a save or a receipt as it was written, with this type of key.
+// The bytes aren't a save or a receipt as it was written, or their keys can't be read as this type.
 pub data Damaged {}
 
 Damaged is Shown {
@@ -151,7 +151,7 @@ fn Keeper.from_snapshot(snapshot: Snapshot<K>, take limit_of: fn(K) -> Limit) ->
     identical(result.limit_of, old limit_of)
       and result.clock == snapshot.clock
       and result.next_id == snapshot.next_id
-      and result.is_charged_for(snapshot.admissions, [])
+      and result.is_charged_for(snapshot.admissions)
   }
 
   is_in_range = 0 <= snapshot.next_id <= number_limit
@@ -359,18 +359,10 @@ spec fn is_selection<K: Key + Copy + Owned>(
     and every i in 1..selected.size { selected[i - 1] != selected[i] }
 }
 
-// Whether each key is charged for just those admissions that name it, are in its window and weren't
-// refunded.
-internal spec fn Keeper.is_charged_for(
-  self,
-  admitted: [Receipt<K>],
-  refunded: [Receipt<K>],
-) -> Bool {
+// Whether each key is charged for just those admissions that name it and are in its window.
+internal spec fn Keeper.is_charged_for(self, admitted: [Receipt<K>]) -> Bool {
   every key: K, charge: Charge<K> {
-    @charges(key).has(charge)
-      == (@is_in_window(key, charge)
-        and lists(admitted, key, charge)
-        and not lists(refunded, key, charge))
+    @charges(key).has(charge) == (@is_in_window(key, charge) and lists(admitted, key, charge))
   }
 }
 
