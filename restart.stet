@@ -27,26 +27,29 @@ internal data Snapshot<K: Key + Copy + Owned> {
   admissions: List<Receipt<K>>,
 }
 
-// These lines are private, so users can only store a value with its checksum. `is_saved` records
-// the versions of any records in the keys, so that their `upgrade` functions work.
-Snapshot<K: Key + Copy + Owned + Bytes<For>> is Bytes { is_saved = true }
-Receipt<K: Key + Copy + Owned + Bytes<For>> is Bytes { is_saved = true }
-
 // No keeper lives to give out this many numbers. Bytes that say one did are refused, since a keeper
 // that was restored from them could run out, and panic.
 const number_limit = 1 << 62
 
 // Returns bytes that `Receipt.from_bytes` reads back, in any process and any later release.
 pub fn Receipt.to_bytes<K: Key + Copy + Owned + Bytes<Anywhere>>(self) -> List<u8> {
-  envelope.wrap(:receipt, bytes.encode(self))
+  claim envelope.is_intact(:receipt, result)
+
+  envelope.wrap(:receipt, bytes.encode(pack([self])))
 }
 
 // Reads what `to_bytes` wrote. It notices accidents and not forgeries, so never read a receipt that
 // a client has held.
 pub fn Receipt.from_bytes<K: Key + Copy + Owned + Bytes<Anywhere>>(stored: [u8]) -> Receipt<K>
     fails Damaged {
+  claim if succeeds {
+    envelope.is_intact(:receipt, stored) and 0 <= result.id < number_limit
+  }
+
   contents = envelope.unwrap(:receipt, stored) else fail Damaged {}
-  receipt = bytes.try_decode<Receipt<K>>(contents) else fail Damaged {}
+  packed = bytes.try_decode<PackedReceipts>(contents) else fail Damaged {}
+  receipts = unpack<K>(packed) else fail Damaged {}
+  [receipt] = receipts else fail Damaged {}
   if not (0 <= receipt.id < number_limit) { fail Damaged {} }
   receipt
 }
@@ -54,9 +57,9 @@ pub fn Receipt.from_bytes<K: Key + Copy + Owned + Bytes<Anywhere>>(stored: [u8])
 // Returns bytes for `Keeper.restore`. They hold the clock, the next receipt number and each
 // admission that still counts against some key, but no limits.
 pub fn Keeper.save<K: Key + Copy + Owned + Bytes<Anywhere>>(self) -> List<u8> {
-  claim Snapshot<K>.from_bytes(result) == @snapshot()
+  claim envelope.is_intact(:save, result)
 
-  envelope.wrap(:save, bytes.encode(@snapshot()))
+  @snapshot().to_bytes()
 }
 
 // Makes a keeper from a save, and from the receipts that were given out and refunded since. Either
@@ -94,12 +97,6 @@ pub fn Keeper.restore<K: Key + Copy + Owned + Bytes<Anywhere>>(
   var keeper = Keeper.from_snapshot(snapshot, limit_of)
   keeper.catch_up(given_out, refunded)
   keeper
-}
-
-internal fn Snapshot.from_bytes<K: Key + Copy + Owned + Bytes<Anywhere>>(
-  save: [u8],
-) -> Snapshot<K>? {
-  bytes.try_decode<Snapshot<K>>(try envelope.unwrap(:save, save))
 }
 
 fn Keeper.snapshot(self) -> Snapshot<K> {

@@ -15,14 +15,36 @@ test "a receipt can have any other number" {
 }
 
 // A receipt's fields, with none of the limits of their types.
-data LooseReceipt is Bytes { id: Int, keys: List<Int>, weight: Int, at: Int }
+data LooseEntry { id: Int, weight: Int, at: Int }
+data LooseReceipts is Bytes { entries: List<LooseEntry>, keys: List<u8> }
 
 test "a receipt is read just if its weight and time are in range" {
   weight = each(-1, 0, Int.max_value())
   at = each(Int.min_value(), -(1 << 59) - 1, -(1 << 59), 1 << 59, (1 << 59) + 1, Int.max_value())
-  stored = envelope.wrap(:receipt, bytes.encode(LooseReceipt { id: 0, keys: [1], weight, at }))
+  keys = pack([receipt_numbered(0)]).keys
+  stored = envelope.wrap(:receipt, bytes.encode(LooseReceipts {
+    entries: [LooseEntry { id: 0, weight, at }],
+    keys,
+  }))
+
   if weight >= 0 and Moment.checked_from_micros(at) is some(time) {
     expect Receipt<Int>.from_bytes(stored) == Receipt { id: 0, keys: [1], weight, at: time }
+  } else {
+    expect Receipt<Int>.from_bytes(stored) fails Damaged {}
+  }
+}
+
+test "a stored receipt has just one entry, and one list of keys" {
+  entry_count = each(0..3)
+  list_count = each(0..3)
+  packed = PackedReceipts {
+    entries: pack(List.filled(entry_count, receipt_numbered(0))).entries,
+    keys: pack(List.filled(list_count, receipt_numbered(0))).keys,
+  }
+
+  stored = envelope.wrap(:receipt, bytes.encode(packed))
+  if entry_count == 1 and list_count == 1 {
+    expect Receipt<Int>.from_bytes(stored) == receipt_numbered(0)
   } else {
     expect Receipt<Int>.from_bytes(stored) fails Damaged {}
   }
@@ -43,7 +65,7 @@ fn restore_forged(clock: Int, next_id: Int, admissions: [(Int, Int)]) -> Keeper<
     }),
   }
 
-  Keeper.restore(envelope.wrap(:save, bytes.encode(snapshot)), limit_of, [], [])
+  Keeper.restore(snapshot.to_bytes(), limit_of, [], [])
 }
 
 test "a save whose numbers or times are out of order is damaged" {

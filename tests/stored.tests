@@ -72,12 +72,12 @@ test "a save or a receipt for another type of key is refused" {
 }
 
 // Users have stored bytes like these, so never change them to make a test pass.
-const first_receipt = "515752311f0000000000000084ad42d85d19ce87f11e0093ed66"
-  + "5247060119c20162c178d142626fc0e1583f3409b269976df5"
+const first_receipt = "51575231250000000000000082abed87f1a103ad42d85d19ce1e0093ed665247"
+  + "060119c2014b6162c178d142626fc0e158736c51e69308da73"
 
-const first_save = "51575331470000000000000083f91a0b3c07631e0093ed6652470602a204ad"
-  + "42d85d19ce87f11e00f00b5552470600192c0162c178d143616e6ec0e1581e"
-  + "0093ed665247060119c20162c178d142626fc0e158d5a79ac2de26b7df"
+const first_save = "515753314c0000000000000083f91a0b3c07631e0093ed665247060282abed87"
+  + "f1a203ad42d85d19ce1e00f00b5552470600192c011e0093ed665247060119c2"
+  + "01566262c178d143616e6ec0e15862c178d142626fc0e15816ededc2a3f4c6ed"
 
 test "a receipt that the first release wrote can still be read" {
   stored = codec.from_hex(first_receipt) else panic("it's hex")

@@ -1,0 +1,52 @@
+// The layout of saves and receipts inside their envelopes. Later releases have to read these types,
+// so see `stet doc SCHEMAS` before you change one.
+
+part of quotas
+
+// `keys` is the bytes of a KeyLists, which has a list for each entry. That keeps the records from
+// being generic. `stet add` can't prove the guards in writing a generic record, and would tell each
+// user that this package isn't proved.
+data PackedReceipts { entries: List<PackedEntry>, keys: List<u8> }
+data PackedEntry { id: Int, weight: Weight, at: Moment }
+data PackedSnapshot { clock: Moment, next_id: Int, admissions: PackedReceipts }
+type KeyLists<K: Key + Copy + Owned> = distinct List<List<K>>
+
+// `is_saved` records the versions of the records inside, so that their `upgrade` functions work.
+PackedReceipts is Bytes { is_saved = true }
+PackedSnapshot is Bytes { is_saved = true }
+KeyLists<K: Key + Copy + Owned + Bytes<For>> is Bytes { is_saved = true }
+
+fn pack<K: Key + Copy + Owned + Bytes<Anywhere>>(receipts: [Receipt<K>]) -> PackedReceipts {
+  PackedReceipts {
+    entries: receipts.map(each => PackedEntry { id: each.id, weight: each.weight, at: each.at }),
+    keys: bytes.encode(KeyLists<K>(receipts.map(each => each.keys))),
+  }
+}
+
+fn unpack<K: Key + Copy + Owned + Bytes<Anywhere>>(packed: PackedReceipts) -> List<Receipt<K>>? {
+  key_lists = try bytes.try_decode<KeyLists<K>>(packed.keys)
+  if key_lists.value.size != packed.entries.size { return none }
+
+  List.filled_by(packed.entries.size, index => {
+    PackedEntry { id, weight, at } = packed.entries[index]
+    Receipt { id, keys: key_lists.value[index], weight, at }
+  })
+}
+
+fn Snapshot.to_bytes<K: Key + Copy + Owned + Bytes<Anywhere>>(self) -> List<u8> {
+  packed = PackedSnapshot { clock: @clock, next_id: @next_id, admissions: pack(@admissions) }
+  envelope.wrap(:save, bytes.encode(packed))
+}
+
+internal fn Snapshot.from_bytes<K: Key + Copy + Owned + Bytes<Anywhere>>(
+  save: [u8],
+) -> Snapshot<K>? {
+  claim envelope.is_intact(:save, save) or result is none
+
+  packed = try bytes.try_decode<PackedSnapshot>(try envelope.unwrap(:save, save))
+  Snapshot {
+    clock: packed.clock,
+    next_id: packed.next_id,
+    admissions: try unpack<K>(packed.admissions),
+  }
+}
