@@ -10,7 +10,13 @@ import ./prefix_sums { PrefixSums }
 // One admission's weight, and when it was admitted. Two keepers can give out the same id at the
 // same time, so a charge also has all the keys of its admission, for a receipt to match. That list
 // may be long, so a charge lets go of it once it's refunded, or is found to have expired.
-pub data Charge<K: Key + Copy + Owned> { id: Int, at: Int, weight: Int, keys: Frozen<List<K>>? }
+pub data Charge<K: Key + Copy + Owned> {
+  id: Int,
+  at: Int,
+  weight: Int,           // What it counts for now.
+  admitted_weight: Int,  // What its receipt says, which is more if it has been lowered.
+  keys: Frozen<List<K>>?,
+}
 
 // `sums` has the charges' weights, in the same order. A refunded charge keeps its place, with a
 // weight of 0, so that the later ones needn't move.
@@ -68,20 +74,24 @@ pub fn ChargeLog.counting(self, cutoff: Int) -> List<Charge<K>> {
   @charges.filter(charge => charge.weight > 0 and charge.at > cutoff)
 }
 
-// Takes a charge back, if it still counts. The whole charge has to match, so one that's been
-// refunded already isn't found.
-pub fn ChargeLog.refund(edit self, charge: Charge<K>, cutoff: Int) {
-  claim live(@charges, cutoff) == except_for(live(old @charges, cutoff), charge)
+// Lowers a charge to `weight`, if it still counts, and a weight of 0 refunds it. The whole charge
+// has to match, so one that's been lowered already isn't found.
+pub fn ChargeLog.lower(edit self, charge: Charge<K>, weight: Int, cutoff: Int) {
+  proved require 0 <= weight < charge.weight
+  claim live(@charges, cutoff) == with_weight(live(old @charges, cutoff), charge, weight)
   claim adds_nothing(old @charges, @charges) and @charges.size == old @charges.size
 
-  if charge.weight <= 0 or charge.at <= cutoff { return }
+  if charge.at <= cutoff { return }
   index = @charges.partition_point(other => other.id < charge.id)
   if @charges.get(index) != charge { return }
 
   proof clearing_removes_one(@charges, index, cutoff)
-  @charges[index] = Charge { ..charge, weight: 0, keys: none }
-  @sums.subtract(index, charge.weight)
-  @refunded_count += 1
+  @charges[index].weight = weight
+  @sums.subtract(index, charge.weight - weight)
+  if weight == 0 {
+    @charges[index].keys = none
+    @refunded_count += 1
+  }
 }
 
 // Drops the charges that are refunded or have expired, once they may be more than half of
@@ -170,6 +180,16 @@ pub spec fn except_for<K: Key + Copy + Owned>(
   removed: Charge<K>,
 ) -> [Charge<K>] {
   charges.filter(charge => charge != removed)
+}
+
+// The charges with one of them at another weight, or without it if that's 0.
+pub spec fn with_weight<K: Key + Copy + Owned>(
+  charges: [Charge<K>],
+  changed: Charge<K>,
+  weight: Int,
+) -> [Charge<K>] {
+  if weight == 0 { return except_for(charges, changed) }
+  charges.map(charge => if charge == changed { Charge { ..charge, weight } } else { charge })
 }
 
 // Whether the log stays in order if it's given this charge.

@@ -2,7 +2,7 @@
 // charge_log.stet, and each key has its own.
 
 import ./charge_log {
-  Charge, ChargeLog, adds_nothing, can_follow, except_for, live, only_live_hold_keys,
+  Charge, ChargeLog, adds_nothing, can_follow, live, only_live_hold_keys, with_weight,
 }
 
 pub type KeyLogs<K: Key + Copy + Owned> {
@@ -65,10 +65,11 @@ pub fn KeyLogs.share(self, keys: [K]) -> Frozen<List<K>> {
   Frozen.of(copy keys)
 }
 
-pub fn KeyLogs.refund(edit self, key: K, charge: Charge<K>, cutoff: Int) {
+pub fn KeyLogs.lower(edit self, key: K, charge: Charge<K>, weight: Int, cutoff: Int) {
   spec before = stored(old @by_key, key)
 
-  claim live(stored(@by_key, key), cutoff) == except_for(live(before, cutoff), charge)
+  proved require 0 <= weight < charge.weight
+  claim live(stored(@by_key, key), cutoff) == with_weight(live(before, cutoff), charge, weight)
   claim adds_nothing(before, stored(@by_key, key)) and stored(@by_key, key).size <= before.size
   claim every other: K {
     other == key or stored(@by_key, other) == stored(old @by_key, other)
@@ -77,7 +78,7 @@ pub fn KeyLogs.refund(edit self, key: K, charge: Charge<K>, cutoff: Int) {
   claim @by_key.size == old @by_key.size and keeps_places(old self, self)
 
   edit log = @by_key.get(key) else return
-  log.refund(charge, cutoff)
+  log.lower(charge, weight, cutoff)
   log.tidy(cutoff)
 }
 

@@ -219,6 +219,7 @@ fn entry_of(receipt: Receipt<Text>) -> Charge<Text> {
     id: receipt.id,
     at: receipt.at.micros(),
     weight: receipt.weight,
+    admitted_weight: receipt.weight,
     keys: Frozen.of(receipt.keys),
   }
 }

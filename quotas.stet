@@ -141,7 +141,14 @@ fn Keeper.record(edit self, receipt: Receipt<K>) {
   @clock = at
   proof backlog_falls(old self, self)
   if weight > 0 {
-    charge = Charge { id, at: at.micros(), weight, keys: @logs.share(keys) }
+    charge = Charge {
+      id,
+      at: at.micros(),
+      weight,
+      admitted_weight: weight,
+      keys: @logs.share(keys),
+    }
+
     for done, key in keys {
       invariant @backlog() <= (old self).backlog() + 2 * done and @grew_in_proportion(old self)
       invariant every other: K {
@@ -204,7 +211,7 @@ pub fn Keeper.refund(edit self, receipt: Receipt<K>) -> Bool {
     }
 
     proof charge_log.except_for_twice((old self).charges(key), charge)
-    @logs.refund(key, charge, @limit_of(key).cutoff(@clock))
+    @logs.lower(key, charge, 0, @limit_of(key).cutoff(@clock))
   }
 
   // A refund adds no charge, so those with the same id still agree.
@@ -329,7 +336,13 @@ fn Limit.cutoff(self, now: Moment) -> Int { now.micros() - @window.micros() }
 // The claims are written in these terms.
 
 internal spec fn Receipt.charge(self) -> Charge<K> {
-  Charge { id: @id, at: @at.micros(), weight: @weight, keys: Frozen.of(@keys) }
+  Charge {
+    id: @id,
+    at: @at.micros(),
+    weight: @weight,
+    admitted_weight: @weight,
+    keys: Frozen.of(@keys),
+  }
 }
 
 // The charges that count against a key at the keeper's clock.
