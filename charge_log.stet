@@ -192,6 +192,28 @@ pub spec fn with_weight<K: Key + Copy + Owned>(
   charges.map(charge => if charge == changed { Charge { ..charge, weight } } else { charge })
 }
 
+// The charge as it was before any lowering, which is what its receipt says.
+pub spec fn Charge.as_admitted(self) -> Charge<K> { Charge { ..self, weight: @admitted_weight } }
+
+// The charges with one admission at no more than `weight`, or without it if that's 0.
+pub spec fn lowered<K: Key + Copy + Owned>(
+  charges: [Charge<K>],
+  admitted: Charge<K>,
+  weight: Int,
+) -> [Charge<K>] {
+  if weight == 0 {
+    return charges.filter(charge => charge.as_admitted() != admitted)
+  }
+
+  charges.map(charge => {
+    if charge.as_admitted() == admitted and charge.weight > weight {
+      Charge { ..charge, weight }
+    } else {
+      charge
+    }
+  })
+}
+
 // Whether the log stays in order if it's given this charge.
 pub spec fn can_follow<K: Key + Copy + Owned>(charges: [Charge<K>], next: Charge<K>) -> Bool {
   next.weight > 0 and every charge in charges { charge == next or is_before(charge, next) }

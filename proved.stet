@@ -6,7 +6,7 @@ import ./charge_log { Charge, except_for, held, live }
 import ./envelope { is_damaged_copy }
 import ./quotas {
   Conflict, Damaged, Decision, Keeper, Limit, Receipt, Snapshot, Weight, are_in_order,
-  can_follow_on, lists,
+  can_follow_on, lists, names,
 }
 
 // A call with any arguments at all: times needn't be in order, and receipts needn't be genuine.

@@ -11,7 +11,7 @@ must only panic explicitly
 part restart, stored, proofs/quotas
 
 import bytes { Anywhere, Bytes }
-import ./charge_log { Charge, can_follow, except_for, held, live }
+import ./charge_log { Charge, can_follow, held, live, lowered, with_weight }
 import ./envelope
 import ./key_logs { KeyLogs, busy_count, is_busy, is_compact, keeps_places, stored }
 
@@ -28,7 +28,8 @@ pub type Decision<K: Key + Copy + Owned> =
   | never_fits        // The request was refused, and no wait would help.
 
 // The record of one admission, for the keeper that made it. `at` is the time that it was charged
-// at, which is later than the supplied time if that had run backwards.
+// at, which is later than the supplied time if that had run backwards. Lowering the admission
+// doesn't change its receipt.
 pub type Receipt<K: Key + Copy + Owned> {
   pub readonly id: Int,  // A keeper numbers its admissions from 0.
   pub readonly keys: List<K>,
@@ -53,6 +54,14 @@ pub type Keeper<K: Key + Copy + Owned> {
 
   // An admission's charges are all alike, so any one of them shows whether a receipt is genuine.
   claim every key: K, other_key: K { agree_by_id(@charges(key), @charges(other_key)) }
+
+  // A charge is only made to its admission's keys, and for no more than was admitted.
+  claim every key: K {
+    every charge in @charges(key) {
+      names(charge, key) and charge.weight <= charge.admitted_weight
+    }
+  }
+
   claim every pub method {
     identical(@limit_of, old @limit_of) and @clock >= old @clock and @next_id >= old @next_id
   }
@@ -181,64 +190,81 @@ fn Keeper.record(edit self, receipt: Receipt<K>) {
   prove @backlog() <= max((old self).backlog(), 4 * @busy_count())
 }
 
-// Gives an admission's weight back to all of its keys, and returns whether that freed any. It's
-// false if the receipt isn't one that this keeper gave out, has been refunded already, had no
-// weight or no keys, or had left all of its windows by the keeper's clock.
+// Gives what's left of an admission's weight back to all of its keys, and returns whether that
+// freed any. It's false if the receipt isn't one that this keeper gave out, has been refunded
+// already, had no weight or no keys, or had left all of its windows by the keeper's clock.
 pub fn Keeper.refund(edit self, receipt: Receipt<K>) -> Bool {
-  claim result == any key in receipt.keys { (old self).charges(key).has(receipt.charge()) }
+  claim result == any key in receipt.keys { (old self).holds(key, receipt) }
   claim @clock == old @clock and @next_id == old @next_id
 
   // It takes this admission's charge from each of its keys, and touches nothing else.
   claim every key: K {
-    @charges(key)
-      == if receipt.keys.has(key) {
-        except_for((old self).charges(key), receipt.charge())
-      } else {
-        (old self).charges(key)
-      }
+    @charges(key) == lowered((old self).charges(key), receipt.charge(), 0)
   }
 
-  charge = @find_charge(receipt) else return false
+  @lower(receipt, 0) > 0
+}
+
+// Makes an admission count for `final_weight` from now on, until it would have expired anyway, and
+// returns how much weight that gave back. It returns 0 and changes nothing if the admission counts
+// for no more than that already, or if `refund` would return false. Lowering to 0 is a refund.
+pub fn Keeper.lower(edit self, receipt: Receipt<K>, final_weight: Weight) -> Weight {
+  claim @clock == old @clock and @next_id == old @next_id
+
+  // It gives back what the admission counted for, less the final weight.
+  claim every key: K {
+    every charge in (old self).charges(key) {
+      if charge.as_admitted() == receipt.charge() { result == max(0, charge.weight - final_weight) }
+    }
+  }
+
+  claim result == 0 or any key in receipt.keys { (old self).holds(key, receipt) }
+  claim result > 0 or identical(self, old self)
+
+  // It changes this admission's weight on each of its keys, and touches nothing else.
+  claim every key: K {
+    @charges(key) == lowered((old self).charges(key), receipt.charge(), final_weight)
+  }
+
+  charge = @find_charge(receipt) else return 0
+  if charge.weight <= final_weight { return 0 }
   for done, key in receipt.keys {
     invariant every other: K { @log_size(other) <= (old self).log_size(other) }
     invariant every other: K {
       live(stored(@logs.by_key, other), @limit_of(other).cutoff(@clock))
         == if receipt.keys[..done].has(other) {
-          except_for((old self).charges(other), charge)
+          with_weight((old self).charges(other), charge, final_weight)
         } else {
           (old self).charges(other)
         }
     }
 
     proof charge_log.except_for_twice((old self).charges(key), charge)
-    @logs.lower(key, charge, 0, @limit_of(key).cutoff(@clock))
-  }
-
-  // A refund adds no charge, so those with the same id still agree.
-  prove every key: K {
-    every each in @charges(key) { (old self).charges(key).has(each) }
+    @logs.lower(key, charge, final_weight, @limit_of(key).cutoff(@clock))
   }
 
   proof backlog_falls(old self, self)
-  true
+  charge.weight - final_weight
 }
 
 // Returns the receipt's charge, if it still counts against any key. This compares the lists of keys
 // once. The result shares its list with the logs, so comparing it with theirs takes constant time.
 fn Keeper.find_charge(self, receipt: Receipt<K>) -> Charge<K>? {
-  claim (result is not none) == any key in receipt.keys { @charges(key).has(receipt.charge()) }
-  claim if result is some(charge) { charge == receipt.charge() }
+  claim (result is not none) == any key in receipt.keys { @holds(key, receipt) }
+  claim if result is some(charge) {
+    charge.as_admitted() == receipt.charge() and @has_charge(charge)
+  }
 
   for key in receipt.keys {
     log = @logs.by_key.get(key) else continue
     charge = log.find(receipt.id, @limit_of(key).cutoff(@clock)) else continue
     is_genuine = charge.at == receipt.at.micros()
-      and charge.weight == receipt.weight
+      and charge.admitted_weight == receipt.weight
       and charge.keys?.value == receipt.keys
 
     prove every each: K { agree_by_id(@charges(key), @charges(each)) }
     prove every each: K {
-      if @charges(each).has(receipt.charge()) { charge == receipt.charge() }
+      if @holds(each, receipt) { charge.as_admitted() == receipt.charge() }
     }
 
     return if is_genuine { charge } else { none }
@@ -350,6 +376,11 @@ internal spec fn Keeper.charges(self, key: K) -> [Charge<K>] {
   live(stored(@logs.by_key, key), @limit_of(key).cutoff(@clock))
 }
 
+// Whether the receipt's admission counts against a key, at any weight.
+internal spec fn Keeper.holds(self, key: K, receipt: Receipt<K>) -> Bool {
+  any charge in @charges(key) { charge.as_admitted() == receipt.charge() }
+}
+
 // How many charges are stored for a key, including those that no longer count.
 internal spec fn Keeper.log_size(self, key: K) -> Int { stored(@logs.by_key, key).size }
 
@@ -392,6 +423,10 @@ internal spec fn Keeper.never_fits(self, keys: [K], weight: Int, start: Moment) 
   every time: Moment {
     if time >= start { not @fits(keys, weight, time) }
   }
+}
+
+internal spec fn names<K: Key + Copy + Owned>(charge: Charge<K>, key: K) -> Bool {
+  charge.keys is some(keys) and keys.value.has(key)
 }
 
 spec fn are_before<K: Key + Copy + Owned>(

@@ -164,10 +164,6 @@ spec fn is_whole(keeper: Keeper<Text>) -> Bool {
     }
 }
 
-spec fn names(charge: Charge<Text>, key: Text) -> Bool {
-  charge.keys is some(keys) and keys.value.has(key)
-}
-
 // Whether the stored lists have all that's in the journal, in any order and any number of times,
 // and otherwise only receipts and refunds from before the save.
 spec fn covers(stored: Journal, journal: Journal, saved: Keeper<Text>) -> Bool {

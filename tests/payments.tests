@@ -1,4 +1,4 @@
-// The limits and helpers that the tests of restarts share.
+// The limits and helpers that the tests of restarts and of lowering share.
 
 import bytes { Bytes }
 import quotas { Keeper, Limit, Receipt, Weight }
