@@ -124,7 +124,7 @@ pub fn Keeper.admit(edit self, keys: [K], weight: Weight, now: Moment) -> Decisi
   if at > max(now, @clock) { return :retry_at(at) }
 
   receipt = Receipt { id: @next_id, keys, weight, at }
-  @record(receipt)
+  @record(receipt, weight)
 
   // Each key now holds what it would have held anyway, and this weight.
   prove every key in keys {
@@ -134,30 +134,24 @@ pub fn Keeper.admit(edit self, keys: [K], weight: Weight, now: Moment) -> Decisi
   :admitted(receipt)
 }
 
-// Charges an admission to all of its keys whether or not it fits, and makes it the latest one.
-fn Keeper.record(edit self, receipt: Receipt<K>) {
-  proved require receipt.id >= @next_id and receipt.at >= @clock
+// Charges an admission to all of its keys whether or not it fits, and makes it the latest one. The
+// weight is less than the receipt's for a saved admission that had been lowered.
+fn Keeper.record(edit self, receipt: Receipt<K>, weight: Weight) {
+  proved require receipt.id >= @next_id and receipt.at >= @clock and weight <= receipt.weight
   claim @next_id == receipt.id + 1 and @clock == receipt.at and identical(@limit_of, old @limit_of)
   claim @backlog() <= max((old self).backlog(), 4 * @busy_count()) and @grew_in_proportion(old self)
   claim every key: K {
     @charges(key)
       == live((old self).charges(key), @limit_of(key).cutoff(receipt.at))
-        + if receipt.weight > 0 and receipt.keys.has(key) { [receipt.charge()] } else { [] }
+        + if weight > 0 and receipt.keys.has(key) { [receipt.charge_of(weight)] } else { [] }
   }
 
-  Receipt { id, keys, weight, at } = receipt
+  Receipt { id, keys, weight: admitted_weight, at } = receipt
   @next_id = id.checked_add(1) else panic("no keeper gives out this many numbers")
   @clock = at
   proof backlog_falls(old self, self)
   if weight > 0 {
-    charge = Charge {
-      id,
-      at: at.micros(),
-      weight,
-      admitted_weight: weight,
-      keys: @logs.share(keys),
-    }
-
+    charge = Charge { id, at: at.micros(), weight, admitted_weight, keys: @logs.share(keys) }
     for done, key in keys {
       invariant @backlog() <= (old self).backlog() + 2 * done and @grew_in_proportion(old self)
       invariant every other: K {
@@ -361,14 +355,11 @@ fn Limit.cutoff(self, now: Moment) -> Int { now.micros() - @window.micros() }
 
 // The claims are written in these terms.
 
-internal spec fn Receipt.charge(self) -> Charge<K> {
-  Charge {
-    id: @id,
-    at: @at.micros(),
-    weight: @weight,
-    admitted_weight: @weight,
-    keys: Frozen.of(@keys),
-  }
+internal spec fn Receipt.charge(self) -> Charge<K> { @charge_of(@weight) }
+
+// The admission's charge, once it has been lowered to this weight.
+internal spec fn Receipt.charge_of(self, weight: Weight) -> Charge<K> {
+  Charge { id: @id, at: @at.micros(), weight, admitted_weight: @weight, keys: Frozen.of(@keys) }
 }
 
 // The charges that count against a key at the keeper's clock.

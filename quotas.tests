@@ -107,7 +107,7 @@ test "a capacity of 0 blocks a key" {
 test "a key that's over its capacity has no room, and admits only a weight of 0" {
   var keeper = new_keeper()
   for id in 0..3 {
-    keeper.record(Receipt { id, keys: ann, weight: 6, at: at(id * 10s) })
+    keeper.record(Receipt { id, keys: ann, weight: 6, at: at(id * 10s) }, 6)
   }
 
   expect ann.map(key => keeper.remaining(key, at(20s))) == [0, 7]
@@ -121,7 +121,7 @@ test "a key can be over its capacity by more than an Int holds" {
   most = Int.max_value()
   var keeper = Keeper<Int>.new(same_limit(_, Limit { capacity: most, window: 1m }))
   for id in 0..4 {
-    keeper.record(Receipt { id, keys: [0], weight: most, at: at(id * 1s) })
+    keeper.record(Receipt { id, keys: [0], weight: most, at: at(id * 1s) }, most)
   }
 
   expect keeper.remaining(0, at(3s)) == 0

@@ -25,6 +25,7 @@ internal data Snapshot<K: Key + Copy + Owned> {
   clock: Moment,
   next_id: Int,
   admissions: List<Receipt<K>>,
+  weights: List<Weight>,  // What each admission counts for now.
 }
 
 // No keeper lives to give out this many numbers. Bytes that say one did are refused, since a keeper
@@ -55,7 +56,7 @@ pub fn Receipt.from_bytes<K: Key + Copy + Owned + Bytes<Anywhere>>(stored: [u8])
 }
 
 // Returns bytes for `Keeper.restore`. They hold the clock, the next receipt number and each
-// admission that still counts against some key, but no limits.
+// admission that still counts against some key, with the weight that it has left, but no limits.
 pub fn Keeper.save<K: Key + Copy + Owned + Bytes<Anywhere>>(self) -> List<u8> {
   claim envelope.is_intact(:save, result)
 
@@ -125,18 +126,21 @@ fn Keeper.snapshot(self) -> Snapshot<K> {
   prove every charge in all { charges.has(charge) }
   prove every charge in charges { @has_charge(charge) }
   admissions = charges.map(charge => receipt_of(charge))
+  weights = charges.map(
+    charge => Weight.of(charge.weight) else panic("a charge that counts has some weight")
+  )
   prove every i in 0..charges.size {
-    admissions[i].charge() == charges[i] and admissions[i].id == charges[i].id
+    admissions[i].charge_of(weights[i]) == charges[i] and admissions[i].id == charges[i].id
   }
 
-  Snapshot { clock: @clock, next_id: @next_id, admissions }
+  Snapshot { clock: @clock, next_id: @next_id, admissions, weights }
 }
 
 fn receipt_of<K: Key + Copy + Owned>(charge: Charge<K>) -> Receipt<K> {
-  claim result.charge() == charge
+  claim result.charge() == charge.as_admitted()
 
   keys = charge.keys else panic("a charge that counts has its keys")
-  weight = Weight.of(charge.weight) else panic("a charge that counts has some weight")
+  weight = Weight.of(charge.admitted_weight) else panic("a charge's weight came from a Weight")
   at = Moment.checked_from_micros(charge.at) else panic("a charge's time came from a Moment")
   Receipt { id: charge.id, keys: keys.value, weight, at }
 }
@@ -148,20 +152,34 @@ fn Keeper.from_snapshot(snapshot: Snapshot<K>, take limit_of: fn(K) -> Limit) ->
     identical(result.limit_of, old limit_of)
       and result.clock == snapshot.clock
       and result.next_id == snapshot.next_id
-      and result.is_charged_for(snapshot.admissions)
+      and result.is_charged_for(snapshot)
   }
 
   is_in_range = 0 <= snapshot.next_id <= number_limit
     and snapshot.admissions.all(
       receipt => receipt.id < snapshot.next_id and receipt.at <= snapshot.clock
     )
+    and snapshot.has_fitting_weights()
   if not is_in_range { fail Damaged {} }
 
   var keeper = Keeper.new(limit_of)
-  keeper.replay(snapshot.admissions) catch _ { fail Damaged {} }
+  keeper.replay(snapshot.admissions, snapshot.weights) catch _ { fail Damaged {} }
   keeper.next_id = snapshot.next_id
   keeper.sweep(snapshot.clock)
   keeper
+}
+
+// Whether each admission has a weight, which is its receipt's or one that a lowering could leave.
+fn Snapshot.has_fitting_weights(self) -> Bool {
+  claim result == are_weights_of(@weights, @admissions)
+
+  if @weights.size != @admissions.size { return false }
+  for index, receipt in @admissions {
+    weight = @weights[index]
+    if weight != receipt.weight and not (0 < weight < receipt.weight) { return false }
+  }
+
+  true
 }
 
 // Charges the admissions that came after this keeper's latest, and then makes the refunds. It may
@@ -183,7 +201,7 @@ fn Keeper.catch_up(edit self, given_out: [Receipt<K>], refunded: [Receipt<K>]) f
 
   later = numbered_from(@next_id, given_out + refunded)
   proof order_shows_conflicts(given_out + refunded, later, @next_id, @clock)
-  @replay(later)
+  @replay(later, full_weights(later))
   spec replayed = self
   prove @goes_on_from(given_out + refunded, old @next_id, old @clock)
   prove every key: K, charge: Charge<K> {
@@ -221,8 +239,13 @@ fn numbered_from<K: Key + Copy + Owned>(
   receipts
 }
 
-// Charges each admission in turn, and fails at the first one that's out of order.
-fn Keeper.replay(edit self, receipts: [Receipt<K>]) fails Conflict {
+fn full_weights<K: Key + Copy + Owned>(receipts: [Receipt<K>]) -> List<Weight> {
+  receipts.map(receipt => receipt.weight)
+}
+
+// Charges each admission in turn for its weight, and fails at the first one that's out of order.
+fn Keeper.replay(edit self, receipts: [Receipt<K>], weights: [Weight]) fails Conflict {
+  proved require are_weights_of(weights, receipts)
   claim succeeds == are_in_order(receipts, old @next_id, old @clock)
   claim if succeeds {
     identical(@limit_of, old @limit_of)
@@ -230,7 +253,7 @@ fn Keeper.replay(edit self, receipts: [Receipt<K>]) fails Conflict {
       and every key: K, charge: Charge<K> {
         @charges(key).has(charge)
           == (@is_in_window(key, charge)
-            and ((old self).charges(key).has(charge) or lists(receipts, key, charge)))
+            and ((old self).charges(key).has(charge) or lists_at(receipts, weights, key, charge)))
       }
   }
 
@@ -244,27 +267,29 @@ fn Keeper.replay(edit self, receipts: [Receipt<K>]) fails Conflict {
     invariant every key: K, charge: Charge<K> {
       @charges(key).has(charge)
         == (@is_in_window(key, charge)
-          and ((old self).charges(key).has(charge) or lists(receipts[..done], key, charge)))
+          and ((old self).charges(key).has(charge)
+            or lists_at(receipts[..done], weights, key, charge)))
     }
 
     if receipt.id < @next_id or receipt.at < @clock { fail Conflict { id: receipt.id } }
-    @record(receipt)
+    @record(receipt, weights[done])
   }
 }
 
 // The claims are written in these terms.
 
 // Whether this has the keeper's clock and next number, and just the admissions that count against
-// some key, once each.
+// some key, once each and at the weights that they count for.
 internal spec fn Snapshot.is_of(self, keeper: Keeper<K>) -> Bool {
   @clock == keeper.clock
     and @next_id == keeper.next_id
+    and @weights.size == @admissions.size
     and every key: K {
       every charge in keeper.charges(key) {
-        any receipt in @admissions { receipt.charge() == charge }
+        any i in 0..@admissions.size { @admissions[i].charge_of(@weights[i]) == charge }
       }
     }
-    and every receipt in @admissions { keeper.has_charge(receipt.charge()) }
+    and every i in 0..@admissions.size { keeper.has_charge(@admissions[i].charge_of(@weights[i])) }
     and every j in 0..@admissions.size {
       every i in 0..j { @admissions[i].id < @admissions[j].id }
     }
@@ -278,6 +303,13 @@ internal spec fn Snapshot.is_valid(self) -> Bool {
   0 <= @next_id <= number_limit
     and are_in_order(@admissions, 0, first_moment)
     and every receipt in @admissions { receipt.id < @next_id and receipt.at <= @clock }
+    and are_weights_of(@weights, @admissions)
+}
+
+spec fn are_weights_of<K: Key + Copy + Owned>(weights: [Weight], receipts: [Receipt<K>]) -> Bool {
+  weights.size == receipts.size and every i in 0..receipts.size {
+    weights[i] == receipts[i].weight or 0 < weights[i] < receipts[i].weight
+  }
 }
 
 // Whether the receipts' numbers rise and their times never fall, starting from these.
@@ -336,7 +368,7 @@ internal spec fn Keeper.is_restored_from(
 ) -> Bool {
   @goes_on_from(given_out + refunded, snapshot.next_id, snapshot.clock)
     and every key: K, charge: Charge<K> {
-      was_admitted = lists(snapshot.admissions, key, charge)
+      was_admitted = lists_at(snapshot.admissions, snapshot.weights, key, charge)
         or (charge.id >= snapshot.next_id and lists(given_out, key, charge))
       @charges(key).has(charge)
         == (was_admitted and @is_in_window(key, charge) and not lists(refunded, key, charge))
@@ -357,9 +389,11 @@ spec fn is_selection<K: Key + Copy + Owned>(
 }
 
 // Whether each key is charged for just those admissions that name it and are in its window.
-internal spec fn Keeper.is_charged_for(self, admitted: [Receipt<K>]) -> Bool {
+internal spec fn Keeper.is_charged_for(self, snapshot: Snapshot<K>) -> Bool {
   every key: K, charge: Charge<K> {
-    @charges(key).has(charge) == (@is_in_window(key, charge) and lists(admitted, key, charge))
+    @charges(key).has(charge)
+      == (@is_in_window(key, charge)
+        and lists_at(snapshot.admissions, snapshot.weights, key, charge))
   }
 }
 
@@ -374,4 +408,16 @@ internal spec fn lists<K: Key + Copy + Owned>(
   charge: Charge<K>,
 ) -> Bool {
   any receipt in receipts { receipt.charge() == charge and receipt.keys.has(key) }
+}
+
+// The same, where each admission counts for the weight that has its index.
+internal spec fn lists_at<K: Key + Copy + Owned>(
+  receipts: [Receipt<K>],
+  weights: [Weight],
+  key: K,
+  charge: Charge<K>,
+) -> Bool {
+  any i in 0..receipts.size {
+    i < weights.size and receipts[i].charge_of(weights[i]) == charge and receipts[i].keys.has(key)
+  }
 }

@@ -63,6 +63,7 @@ fn restore_forged(clock: Int, next_id: Int, admissions: [(Int, Int)]) -> Keeper<
       ..receipt_numbered(id),
       at: second(time),
     }),
+    weights: List.filled(admissions.size, 1),
   }
 
   Keeper.restore(snapshot.to_bytes(), limit_of, [], [])
@@ -78,13 +79,30 @@ test "a save whose numbers or times are out of order is damaged" {
   expect restore_forged(5, 2, [(each(-1, Int.max_value()), 5)]) fails Damaged {}
 }
 
+// Restores a save that has one admission of 3, and these weights.
+fn restore_lowered(weights: [Weight]) -> Keeper<Int> {
+  receipt = Receipt { ..receipt_numbered(0), weight: 3 }
+  snapshot = Snapshot { clock: second(0), next_id: 1, admissions: [receipt], weights }
+  Keeper.restore(snapshot.to_bytes(), limit_of, [], [])
+}
+
+test "a save is damaged unless each admission has one weight that a lowering could leave" {
+  for weight in 1..=3 {
+    expect restore_lowered([weight]).remaining(1, second(0)) == 3 - weight
+  }
+
+  expect restore_lowered([each(0, 4, Int.max_value())]) fails Damaged {}
+  expect restore_lowered([]) fails Damaged {}
+  expect restore_lowered([1, 1]) fails Damaged {}
+}
+
 test "a save can't leave a keeper without numbers" {
   expect restore_forged(0, each(-1, number_limit + 1, Int.max_value()), []) fails Damaged {}
   expect restore_forged(0, number_limit, []).admit([1], 1, second(0)) is :admitted(_)
 }
 
 test "no change to a save's contents causes a panic, even with a good checksum" {
-  save = restore_forged(5, 3, [(0, 1), (2, 5)]).save()
+  save = each(restore_forged(5, 3, [(0, 1), (2, 5)]).save(), restore_lowered([2]).save())
   contents = envelope.unwrap(:save, save) else panic("it's intact")
   for index in 0..contents.size {
     for byte in 0..256 {

@@ -11,9 +11,14 @@ data PackedEntry { id: Int, weight: Weight, at: Moment }
 data PackedSnapshot { clock: Moment, next_id: Int, admissions: PackedReceipts }
 type KeyLists<K: Key + Copy + Owned> = distinct List<List<K>>
 
+// If some admission has been lowered, this follows the PackedSnapshot, with a weight for each. So
+// any other save has the bytes that it had before there was lowering.
+data PackedWeights { weights: List<Weight> }
+
 // `is_saved` records the versions of the records inside, so that their `upgrade` functions work.
 PackedReceipts is Bytes { is_saved = true }
 PackedSnapshot is Bytes { is_saved = true }
+PackedWeights is Bytes { is_saved = true }
 KeyLists<K: Key + Copy + Owned + Bytes<For>> is Bytes { is_saved = true }
 
 fn pack<K: Key + Copy + Owned + Bytes<Anywhere>>(receipts: [Receipt<K>]) -> PackedReceipts {
@@ -35,7 +40,12 @@ fn unpack<K: Key + Copy + Owned + Bytes<Anywhere>>(packed: PackedReceipts) -> Li
 
 fn Snapshot.to_bytes<K: Key + Copy + Owned + Bytes<Anywhere>>(self) -> List<u8> {
   packed = PackedSnapshot { clock: @clock, next_id: @next_id, admissions: pack(@admissions) }
-  envelope.wrap(:save, bytes.encode(packed))
+  var contents = bytes.encode(packed)
+  if @weights != full_weights(@admissions) {
+    bytes.encode_to(PackedWeights { weights: @weights }, edit contents)
+  }
+
+  envelope.wrap(:save, contents)
 }
 
 internal fn Snapshot.from_bytes<K: Key + Copy + Owned + Bytes<Anywhere>>(
@@ -43,10 +53,16 @@ internal fn Snapshot.from_bytes<K: Key + Copy + Owned + Bytes<Anywhere>>(
 ) -> Snapshot<K>? {
   claim envelope.is_intact(:save, save) or result is none
 
-  packed = try bytes.try_decode<PackedSnapshot>(try envelope.unwrap(:save, save))
-  Snapshot {
-    clock: packed.clock,
-    next_id: packed.next_id,
-    admissions: try unpack<K>(packed.admissions),
+  contents = try envelope.unwrap(:save, save)
+  var end = 0
+  packed = try bytes.try_decode_at<PackedSnapshot>(contents, edit end)
+  admissions = try unpack<K>(packed.admissions)
+  rest = try contents.slice(end, contents.size)
+  weights = if rest.is_empty() {
+    full_weights(admissions)
+  } else {
+    (try bytes.try_decode<PackedWeights>(rest)).weights
   }
+
+  Snapshot { clock: packed.clock, next_id: packed.next_id, admissions, weights }
 }

@@ -196,7 +196,7 @@ spec fn leads_to(before: Keeper<Text>, journal: Journal, after: Keeper<Text>) ->
 
 proof fn snapshot_is_faithful(keeper: Keeper<Text>, snapshot: Snapshot<Text>) {
   require is_whole(keeper), snapshot.is_of(keeper), keeper.next_id <= 1 << 62
-  claim snapshot.is_valid() and keeper.is_charged_for(snapshot.admissions)
+  claim snapshot.is_valid() and keeper.is_charged_for(snapshot)
 }
 
 proof fn restored_is_alike(
@@ -208,7 +208,7 @@ proof fn restored_is_alike(
   restored: Keeper<Text>,
 ) {
   require snapshot.clock == saved.clock and snapshot.next_id == saved.next_id
-  require saved.is_charged_for(snapshot.admissions)
+  require saved.is_charged_for(snapshot)
   require leads_to(saved, journal, original), covers(stored, journal, saved)
   require restored.is_restored_from(snapshot, stored.given_out, stored.refunded)
   require identical(restored.limit_of, original.limit_of)

@@ -92,6 +92,32 @@ test "a save holds no limits, and nothing that has expired or been refunded" {
   expect busy.save() == quiet.save()
 }
 
+test "a lowered admission outlives a restart, and still goes by its own receipt" {
+  var before = new_keeper(), other = new_keeper()
+  hold = pay(edit before, "ann", 300, at(12, 0))
+  _ = pay(edit before, "bo", 450, at(12, 5))
+  expect before.lower(hold, 200) == 100
+
+  var keeper = restart(before)
+  expect keys_of("ann").map(key => keeper.remaining(key, at(12, 5))) == [300, 550]
+  expect not keeper.refund(pay(edit other, "ann", 200, at(12, 0)))
+  expect keeper.lower(hold, 200) == 0 and keeper.lower(hold, 50) == 150
+
+  keeper = restart(keeper)
+  expect keeper.refund(hold)
+  expect keys_of("ann").map(key => keeper.remaining(key, at(12, 5))) == [500, 750]
+}
+
+test "a longer window brings an admission back at its lowered weight" {
+  var before = new_keeper()
+  hold = pay(edit before, "ann", 300, at(10, 0))
+  before.sweep(at(12, 0))
+  expect before.lower(hold, 100) == 200
+
+  keeper = restart(before, Caps { card: Limit { capacity: 500, window: 3h } })
+  expect keys_of("ann").map(key => keeper.remaining(key, at(12, 0))) == [400, 1100]
+}
+
 // A save that holds receipt 0, and receipts 0 to 4. The first was refunded after the save.
 fn crash() -> (List<u8>, List<Receipt<Cap>>) {
   var keeper = new_keeper()

@@ -49,7 +49,9 @@ test "a damaged receipt is refused" {
 fn restore(save: [u8]) -> Keeper<Cap> { Keeper.restore(save, limit_of(_, Caps {}), [], []) }
 
 test "a damaged save is refused" {
-  for damaged in damaged_copies(ann_and_bo().0.save()) { expect restore(damaged) fails Damaged {} }
+  var (keeper, bo) = ann_and_bo()
+  if each(false, true) { _ = keeper.lower(bo, 120) }
+  for damaged in damaged_copies(keeper.save()) { expect restore(damaged) fails Damaged {} }
 }
 
 test "a save isn't a receipt, and a receipt isn't a save" {
@@ -91,6 +93,23 @@ test "a save that the first release wrote can still be read" {
     == [200, 50, 450]
   expect keeper.refund(ann_and_bo().1)
   expect pay(edit keeper, "cy", 1, at(12, 5)).id == 2
+}
+
+test "a save with no lowered admission is written as the first release wrote it" {
+  expect codec.hex(ann_and_bo().0.save()) == first_save
+}
+
+// The same keeper's save, once Bo's payment had been lowered to 120.
+const first_lowered_save = "51575331550000000000000083f91a0b3c07631e0093ed665247060282abed87"
+  + "f1a203ad42d85d19ce1e00f00b5552470600192c011e0093ed665247060119c2"
+  + "01566262c178d143616e6ec0e15862c178d142626fc0e158812741e9022c0178"
+  + "001d7f294c05e49fce"
+
+test "a save that the first release with lowering wrote can still be read" {
+  var keeper = restore(codec.from_hex(first_lowered_save) else panic("it's hex"))
+  expect [Cap.card("ann"), :card("bo"), :all].map(key => keeper.remaining(key, at(12, 5)))
+    == [200, 380, 780]
+  expect keeper.lower(ann_and_bo().1, 0) == 120
 }
 
 // This type's field is private and it has no line for Bytes, so it can't be written.
