@@ -195,6 +195,11 @@ pub spec fn with_weight<K: Key + Copy + Owned>(
 // The charge as it was before any lowering, which is what its receipt says.
 pub spec fn Charge.as_admitted(self) -> Charge<K> { Charge { ..self, weight: @admitted_weight } }
 
+// Whether this is for the same admission as the other, and weighs as much or more.
+pub spec fn Charge.is_at_least(self, other: Charge<K>) -> Bool {
+  @as_admitted() == other.as_admitted() and @weight >= other.weight
+}
+
 // The charges with one admission at no more than `weight`, or without it if that's 0.
 pub spec fn lowered<K: Key + Copy + Owned>(
   charges: [Charge<K>],

@@ -19,6 +19,9 @@ Conflict is Shown {
   }
 }
 
+// A call of `lower` that gave some weight back, for a restore to make again.
+pub data Lowering<K: Key + Copy + Owned> { receipt: Receipt<K>, final_weight: Weight }
+
 // What a save holds. Each admission is there once, with all of its keys, in the order of their
 // numbers.
 internal data Snapshot<K: Key + Copy + Owned> {
@@ -63,9 +66,9 @@ pub fn Keeper.save<K: Key + Copy + Owned + Bytes<Anywhere>>(self) -> List<u8> {
   @snapshot().to_bytes()
 }
 
-// Makes a keeper from a save, and from the receipts that were given out and refunded since. Either
-// list may be in any order, repeat itself, reach back before the save or skip numbers, and a
-// refunded receipt counts as given out too.
+// Makes a keeper from a save, and from the receipts that were given out, refunded and lowered
+// since. Each list may be in any order, repeat itself, reach back before the save or skip numbers,
+// and a refunded or lowered receipt counts as given out too.
 //
 // The limits needn't be the old ones. Each admission counts against all of its keys by their new
 // windows, even if that leaves one over its capacity.
@@ -74,12 +77,17 @@ pub fn Keeper.restore<K: Key + Copy + Owned + Bytes<Anywhere>>(
   take limit_of: fn(K) -> Limit,
   given_out: [Receipt<K>],
   refunded: [Receipt<K>],
+  lowerings: [Lowering<K>] = [],
 ) -> Keeper<K> fails Damaged | Conflict {
   claim if Snapshot<K>.from_bytes(save) is some(snapshot) and snapshot.is_valid() {
-    if can_follow_on(given_out + refunded, snapshot.next_id, snapshot.clock) {
+    if can_follow_on(
+      given_out + refunded + receipts_of(lowerings),
+      snapshot.next_id,
+      snapshot.clock,
+    ) {
       succeeds
         and identical(result.limit_of, old limit_of)
-        and result.is_restored_from(snapshot, given_out, refunded)
+        and result.is_restored_from(snapshot, given_out, refunded, lowerings)
     } else {
       fails Conflict
     }
@@ -96,7 +104,10 @@ pub fn Keeper.restore<K: Key + Copy + Owned + Bytes<Anywhere>>(
 
   snapshot = Snapshot<K>.from_bytes(save) else fail Damaged {}
   var keeper = Keeper.from_snapshot(snapshot, limit_of)
-  keeper.catch_up(given_out, refunded)
+  keeper.catch_up(given_out + refunded + lowerings.map(lowering => lowering.receipt))
+  keeper.refund_all(refunded)
+  keeper.lower_all(lowerings)
+  keeper.sweep(keeper.clock)
   keeper
 }
 
@@ -182,47 +193,66 @@ fn Snapshot.has_fitting_weights(self) -> Bool {
   true
 }
 
-// Charges the admissions that came after this keeper's latest, and then makes the refunds. It may
-// fail partway, so it's only for a keeper that's then dropped.
-fn Keeper.catch_up(edit self, given_out: [Receipt<K>], refunded: [Receipt<K>]) fails Conflict {
-  claim succeeds == can_follow_on(given_out + refunded, old @next_id, old @clock)
+// Charges the admissions that came after this keeper's latest. It may fail partway, so it's only
+// for a keeper that's then dropped.
+fn Keeper.catch_up(edit self, take receipts: List<Receipt<K>>) fails Conflict {
+  claim succeeds == can_follow_on(old receipts, old @next_id, old @clock)
   claim if succeeds {
     identical(@limit_of, old @limit_of)
-      and @goes_on_from(given_out + refunded, old @next_id, old @clock)
+      and @goes_on_from(old receipts, old @next_id, old @clock)
       and every key: K, charge: Charge<K> {
         @charges(key).has(charge)
           == (@is_in_window(key, charge)
             and ((old self).charges(key).has(charge)
-              or (charge.id >= old @next_id and lists(given_out, key, charge)))
-            and not lists(refunded, key, charge))
+              or (charge.id >= old @next_id and lists(old receipts, key, charge))))
       }
-      and every key, log in @logs.by_key { is_compact(log, @limit_of(key).cutoff(@clock)) }
   }
 
-  later = numbered_from(@next_id, given_out + refunded)
-  proof order_shows_conflicts(given_out + refunded, later, @next_id, @clock)
+  later = numbered_from(@next_id, receipts)
+  proof order_shows_conflicts(old receipts, later, @next_id, @clock)
   @replay(later, full_weights(later))
-  spec replayed = self
-  prove @goes_on_from(given_out + refunded, old @next_id, old @clock)
-  prove every key: K, charge: Charge<K> {
-    lists(later, key, charge)
-      == (charge.id >= old @next_id
-        and (lists(given_out, key, charge) or lists(refunded, key, charge)))
+}
+
+fn Keeper.refund_all(edit self, refunded: [Receipt<K>]) {
+  claim identical(@limit_of, old @limit_of) and @clock == old @clock and @next_id == old @next_id
+  claim every key: K, charge: Charge<K> {
+    @charges(key).has(charge)
+      == ((old self).charges(key).has(charge) and not lists(refunded, key, charge.as_admitted()))
   }
 
   for done, receipt in refunded {
     invariant identical(@limit_of, old @limit_of)
-      and @clock == replayed.clock
-      and @next_id == replayed.next_id
+      and @clock == old @clock
+      and @next_id == old @next_id
     invariant every key: K, charge: Charge<K> {
       @charges(key).has(charge)
-        == (replayed.charges(key).has(charge) and not lists(refunded[..done], key, charge))
+        == ((old self).charges(key).has(charge)
+          and not lists(refunded[..done], key, charge.as_admitted()))
     }
 
     _ = @refund(receipt)
   }
+}
 
-  @sweep(@clock)
+// Makes the lowerings. Their order doesn't matter, since each admission ends at the lowest weight.
+fn Keeper.lower_all(edit self, lowerings: [Lowering<K>]) {
+  claim identical(@limit_of, old @limit_of) and @clock == old @clock and @next_id == old @next_id
+  claim every key: K, charge: Charge<K> {
+    @counts_at_least(key, charge)
+      == ((old self).counts_at_least(key, charge) and not goes_below(lowerings, charge))
+  }
+
+  for done, lowering in lowerings {
+    invariant identical(@limit_of, old @limit_of)
+      and @clock == old @clock
+      and @next_id == old @next_id
+    invariant every key: K, charge: Charge<K> {
+      @counts_at_least(key, charge)
+        == ((old self).counts_at_least(key, charge) and not goes_below(lowerings[..done], charge))
+    }
+
+    _ = @lower(lowering.receipt, lowering.final_weight)
+  }
 }
 
 // Returns the receipts from this number on, in order. One that's repeated is kept once, unless a
@@ -360,19 +390,59 @@ internal spec fn Keeper.goes_on_from(
     })
 }
 
+// Whether each admission counts for the least of its saved or admitted weight and its lowerings,
+// against just the keys whose windows hold it, unless it's been refunded.
 internal spec fn Keeper.is_restored_from(
   self,
   snapshot: Snapshot<K>,
   given_out: [Receipt<K>],
   refunded: [Receipt<K>],
+  lowerings: [Lowering<K>],
 ) -> Bool {
-  @goes_on_from(given_out + refunded, snapshot.next_id, snapshot.clock)
-    and every key: K, charge: Charge<K> {
-      was_admitted = lists_at(snapshot.admissions, snapshot.weights, key, charge)
-        or (charge.id >= snapshot.next_id and lists(given_out, key, charge))
-      @charges(key).has(charge)
-        == (was_admitted and @is_in_window(key, charge) and not lists(refunded, key, charge))
-    }
+  admitted = given_out + refunded + receipts_of(lowerings)
+  @goes_on_from(admitted, snapshot.next_id, snapshot.clock) and every key: K, charge: Charge<K> {
+    was_admitted = snapshot.counts_at_least(key, charge)
+      or (charge.id >= snapshot.next_id and lists_at_least(admitted, key, charge))
+    @counts_at_least(key, charge)
+      == (was_admitted
+        and @is_in_window(key, charge)
+        and not lists(refunded, key, charge.as_admitted())
+        and not goes_below(lowerings, charge))
+  }
+}
+
+internal spec fn receipts_of<K: Key + Copy + Owned>(lowerings: [Lowering<K>]) -> [Receipt<K>] {
+  lowerings.map(lowering => lowering.receipt)
+}
+
+// Whether one of the lowerings takes this charge's admission below this charge's weight.
+internal spec fn goes_below<K: Key + Copy + Owned>(
+  lowerings: [Lowering<K>],
+  charge: Charge<K>,
+) -> Bool {
+  any lowering in lowerings {
+    lowering.receipt.charge() == charge.as_admitted() and lowering.final_weight < charge.weight
+  }
+}
+
+// Whether this charge has some weight, and its admission counts against the key for that or more.
+// Knowing that of every charge is knowing just what the key holds.
+internal spec fn Keeper.counts_at_least(self, key: K, charge: Charge<K>) -> Bool {
+  charge.weight > 0 and any each in @charges(key) { each.is_at_least(charge) }
+}
+
+internal spec fn Snapshot.counts_at_least(self, key: K, charge: Charge<K>) -> Bool {
+  any each: Charge<K> {
+    lists_at(@admissions, @weights, key, each) and each.is_at_least(charge)
+  }
+}
+
+internal spec fn lists_at_least<K: Key + Copy + Owned>(
+  receipts: [Receipt<K>],
+  key: K,
+  charge: Charge<K>,
+) -> Bool {
+  lists(receipts, key, charge.as_admitted()) and charge.weight <= charge.admitted_weight
 }
 
 // Whether `selected` has the receipts from this number on, in order, with no two alike side by

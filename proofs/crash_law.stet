@@ -210,7 +210,7 @@ proof fn restored_is_alike(
   require snapshot.clock == saved.clock and snapshot.next_id == saved.next_id
   require saved.is_charged_for(snapshot)
   require leads_to(saved, journal, original), covers(stored, journal, saved)
-  require restored.is_restored_from(snapshot, stored.given_out, stored.refunded)
+  require restored.is_restored_from(snapshot, stored.given_out, stored.refunded, [])
   require identical(restored.limit_of, original.limit_of)
   claim are_alike(restored, original)
 

@@ -1,6 +1,6 @@
 // Restarts, crashes and changes of limits.
 
-import quotas { Conflict, Damaged, Keeper, Limit, Receipt }
+import quotas { Conflict, Damaged, Keeper, Limit, Lowering, Receipt, Weight }
 import ./payments { Cap, Caps, at, keys_of, limit_of, new_keeper, pay, spend }
 
 fn restart(keeper: Keeper<Cap>, caps: Caps = Caps {}) -> Keeper<Cap> {
@@ -131,8 +131,13 @@ fn crash() -> (List<u8>, List<Receipt<Cap>>) {
   (save, receipts)
 }
 
-fn restore(save: [u8], given_out: [Receipt<Cap>], refunded: [Receipt<Cap>]) -> Keeper<Cap> {
-  Keeper.restore(save, limit_of(_, Caps {}), given_out, refunded)
+fn restore(
+  save: [u8],
+  given_out: [Receipt<Cap>],
+  refunded: [Receipt<Cap>],
+  lowerings: [Lowering<Cap>] = [],
+) -> Keeper<Cap> {
+  Keeper.restore(save, limit_of(_, Caps {}), given_out, refunded, lowerings)
 }
 
 test "the receipts and refunds since a save make up for a crash" {
@@ -158,6 +163,43 @@ test "a refunded receipt counts as given out, and leaves no key stored" {
   var keeper = restore(save, [], [receipts[4], receipts[0], receipts[4]])
   expect keeper.clock == at(12, 20) and keeper.key_count() == 0
   expect pay(edit keeper, "cy", 500, at(12, 20)).id == 5
+}
+
+fn lowering(receipt: Receipt<Cap>, final_weight: Weight) -> Lowering<Cap> {
+  Lowering { receipt, final_weight }
+}
+
+test "the lowerings since a save are made again, in any order, and give nothing back twice" {
+  (save, receipts) = crash()
+  (ann, bo) = (receipts[0], receipts[1])
+  var lowerings: List<Lowering<Cap>> = [lowering(ann, 200), lowering(bo, 400), lowering(ann, 120)]
+  if each(false, true) { lowerings = lowerings.reversed() + lowerings }
+
+  var keeper = restore(save, [bo], [], lowerings)
+  expect [Cap.card("ann"), :card("bo"), :all].map(key => keeper.remaining(key, at(12, 5)))
+    == [380, 100, 680]
+  expect keeper.lower(ann, 120) == 0 and keeper.lower(bo, 400) == 0
+  expect keeper.lower(ann, 0) == 120 and keeper.lower(bo, 0) == 400
+}
+
+test "a lowered receipt counts as given out, and one that's down to 0 leaves no key stored" {
+  (save, receipts) = crash()
+  var keeper = restore(save, [], [], [lowering(receipts[4], 50), lowering(receipts[0], 0)])
+  expect keeper.clock == at(12, 20) and keeper.key_count() == 2
+  expect keeper.remaining(:all, at(12, 20)) == 1150
+  expect pay(edit keeper, "cy", 450, at(12, 20)).id == 5
+}
+
+test "a restore's lowerings never raise a weight, or undo a refund" {
+  var before = new_keeper()
+  ann = pay(edit before, "ann", 300, at(12, 0))
+  expect before.lower(ann, 100) == 200
+  save = before.save()
+  bo = pay(edit before, "bo", 450, at(12, 5))
+
+  lowerings = [lowering(ann, 200), lowering(bo, 451)]
+  expect restore(save, [ann], [], lowerings).save() == before.save()
+  expect restore(save, [], [ann, bo], lowerings).key_count() == 0
 }
 
 test "a receipt from before the save isn't charged again, even under a longer window" {
@@ -186,6 +228,7 @@ test "receipts that can't have come from one keeper conflict" {
   expect restore(save, [foreign, bo, foreign], []) fails Conflict { .. }
   expect restore(save, [bo], [foreign]) fails Conflict { .. }
   expect restore(save, [], [bo, foreign]) fails Conflict { .. }
+  expect restore(save, [bo], [], [lowering(foreign, 5)]) fails Conflict { .. }
 }
 
 test "a later receipt conflicts if it's dated before the save's clock, and not if it's at it" {
@@ -200,6 +243,7 @@ test "another keeper's receipt that's numbered before the save changes nothing" 
   (save, receipts) = crash()
   foreign = foreign_receipt(0, each(at(11, 0), at(12, 0), at(13, 0)))
   expect restore(save, [receipts[0], foreign], [foreign]).save() == save
+  expect restore(save, [], [], [lowering(foreign, 5)]).save() == save
 }
 
 test "damage is reported before a conflict" {
