@@ -1,7 +1,7 @@
 // Compares a keeper with a plain model, which forgets nothing and finds each answer by trying every
 // time in turn. Times are whole microseconds, so that every boundary is met.
 
-import quotas { Keeper, Limit, Receipt }
+import quotas { Keeper, Limit, Lowering, Receipt }
 import random
 
 type Key = Int where 0 <= it < 6
@@ -22,7 +22,14 @@ fn limit_of(key: Key, limits: Limits) -> Limit {
 
 fn moment(time: Int) -> Moment { Moment.epoch() + time * 1us }
 
-data Admission { id: Int, keys: List<Key>, weight: Int, time: Int, is_refunded: Bool = false }
+data Admission {
+  id: Int,
+  keys: List<Key>,
+  weight: Int,
+  time: Int,
+  given_back: Int = 0,
+  is_refunded: Bool = false,
+}
 
 fn admission_of(receipt: Receipt<Key>) -> Admission {
   Admission {
@@ -47,7 +54,7 @@ fn Model.used(self, key: Key, time: Int) -> Int {
     if time - @limits.windows[key] < each.time <= time
         and not each.is_refunded
         and each.keys.has(key) {
-      used += each.weight
+      used += each.weight - each.given_back
     }
   }
 
@@ -70,11 +77,30 @@ fn Model.counts(self, admission: Admission) -> Bool {
   is_in_window and admission.weight > 0 and not admission.is_refunded
 }
 
+// Returns the position of the admission that this is the receipt for.
+fn Model.find(self, receipt: Receipt<Key>) -> Size? {
+  @admissions.find_where(
+    each => Admission { ..each, given_back: 0, is_refunded: false } == admission_of(receipt)
+  )
+}
+
 fn Model.refund(edit self, receipt: Receipt<Key>) -> Bool {
-  index = @admissions.find(admission_of(receipt)) else return false
+  index = @find(receipt) else return false
   has_freed = @counts(@admissions[index])
   @admissions[index].is_refunded = true
   has_freed
+}
+
+fn Model.lower(edit self, receipt: Receipt<Key>, final_weight: Int) -> Int {
+  index = @find(receipt) else return 0
+  if not @counts(@admissions[index]) { return 0 }
+
+  edit admission = @admissions[index]
+  left = admission.weight - admission.given_back
+  if final_weight >= left { return 0 }
+  admission.given_back += left - final_weight
+  admission.is_refunded = final_weight == 0
+  left - final_weight
 }
 
 fn Model.saved(self) -> Model {
@@ -86,9 +112,10 @@ fn Model.restored(
   limits: Limits,
   given_out: [Receipt<Key>],
   refunded: [Receipt<Key>],
+  lowerings: [Lowering<Key>],
 ) -> Model {
   var model = Model { ..self, limits }
-  for receipt in given_out + refunded {
+  for receipt in given_out + refunded + lowerings.map(lowering => lowering.receipt) {
     if receipt.id >= @next_id {
       model.admissions.push_unique(admission_of(receipt))
       model.clock = max(model.clock, receipt.at.micros())
@@ -96,6 +123,7 @@ fn Model.restored(
     }
   }
 
+  for lowering in lowerings { _ = model.lower(lowering.receipt, lowering.final_weight) }
   for receipt in refunded { _ = model.refund(receipt) }
   model
 }
@@ -112,17 +140,24 @@ type Trial {
   saved_model: Model = Model {},
   given_out: List<Receipt<Key>> = [],
   refunded: List<Receipt<Key>> = [],
+  lowerings: List<Lowering<Key>> = [],
 }
 
 type SmallWeight = Int where 0 <= it <= 9
 type Shift = Int where -6 <= it <= 12
 
-type Step = request(List<Key>, SmallWeight) | refund(u8) | shift_time(Shift) | sweep
+type Step =
+  | request(List<Key>, SmallWeight)
+  | refund(u8)
+  | lower(u8, SmallWeight)
+  | shift_time(Shift)
+  | sweep
 
 fn Trial.take_step(edit self, step: Step) {
   match step {
     :request(keys, weight) => @request(keys, weight)
     :refund(age) => if age < @receipts.size { @refund(@receipts.size - 1 - age) }
+    :lower(age, weight) => if age < @receipts.size { @lower(@receipts.size - 1 - age, weight) }
     :shift_time(shift) => @now += shift
     :sweep => @sweep()
   }
@@ -159,7 +194,7 @@ fn Trial.request(edit self, keys: [Key], weight: SmallWeight) {
       if not keys.is_empty() {
         :admitted(foreign) =
           rival.admit(keys[1..], weight, moment(@now)) else panic("fewer keys fit")
-        expect foreign != receipt and not @keeper.refund(foreign)
+        expect foreign != receipt and @keeper.lower(foreign, 1) == 0 and not @keeper.refund(foreign)
       }
     }
     :retry_at(quoted) => {
@@ -177,6 +212,13 @@ fn Trial.refund(edit self, index: Int) {
   has_freed = @keeper.refund(receipt)
   expect has_freed == @model.refund(receipt)
   if has_freed { @refunded.push(receipt) }
+}
+
+fn Trial.lower(edit self, index: Int, final_weight: SmallWeight) {
+  receipt = @receipts[index]
+  given_back = @keeper.lower(receipt, final_weight)
+  expect given_back == @model.lower(receipt, final_weight)
+  if given_back > 0 { @lowerings.push(Lowering { receipt, final_weight }) }
 }
 
 fn Trial.sweep(edit self) {
@@ -207,10 +249,11 @@ test "a keeper agrees with the model" (steps: List<Step>) {
 }
 
 fn random_step(edit rng: random.Rng) -> Step {
-  match rng.below(41) {
+  match rng.below(49) {
     0..=23 => :request(List.filled_by(1 + rng.below(3), _ => rng.below(5)), rng.below(5))
     24..=27 => :refund(u8(rng.below(20)))
     28 => :sweep
+    29..=36 => :lower(u8(rng.below(8)), rng.below(4))
     else => :shift_time(rng.below(7) - 2)
   }
 }
@@ -218,9 +261,10 @@ fn random_step(edit rng: random.Rng) -> Step {
 // Generated lists are short, and seldom fill the larger limits.
 test "a keeper agrees with the model over long, busy runs" {
   var rng = random.new(each(0..6)), trial = Trial {}
-  for _ in 0..600 { trial.take_step(random_step(edit rng)) }
+  for _ in 0..720 { trial.take_step(random_step(edit rng)) }
   trial.expect_no_window_overfull()
   expect 100 < trial.receipts.size < 320  // Plenty were admitted, and plenty refused.
+  expect trial.lowerings.count(lowering => lowering.final_weight > 0) > 5
 }
 
 fn Trial.take_save(edit self) {
@@ -240,18 +284,21 @@ fn jumbled(receipts: [Receipt<Key>], edit rng: random.Rng) -> List<Receipt<Key>>
 fn Trial.restored_keeper(self, limits: Limits, edit rng: random.Rng) -> Keeper<Key> {
   given_out = jumbled(@given_out, edit rng)
   refunded = jumbled(@refunded, edit rng)
-  Keeper.restore(@save, limit_of(_, limits), given_out, refunded)
+  var lowerings = @lowerings + @lowerings.filter(_ => rng.below(4) == 0)
+  rng.shuffle(edit lowerings)
+  Keeper.restore(@save, limit_of(_, limits), given_out, refunded, lowerings)
 }
 
-// Restores the last save, perhaps after losing some of the stored receipts and refunds.
+// Restores the last save, perhaps after losing some of the stored receipts, refunds and lowerings.
 fn Trial.crash(edit self, limits: Limits, is_lossy: Bool, edit rng: random.Rng) {
   if is_lossy {
     @given_out.retain(_ => rng.below(3) > 0)
     @refunded.retain(_ => rng.below(3) > 0)
+    @lowerings.retain(_ => rng.below(3) > 0)
   }
 
   @keeper = @restored_keeper(limits, edit rng)
-  @model = @saved_model.restored(limits, @given_out, @refunded)
+  @model = @saved_model.restored(limits, @given_out, @refunded, @lowerings)
   expect @keeper.clock.micros() == max(@model.clock, -(1 << 59))
   @expect_same_room()
   @expect_no_idle_key()
@@ -275,7 +322,7 @@ test "a keeper agrees with the model through crashes and changes of limits" (
 
 test "a keeper agrees with the model over long, busy runs with crashes" {
   var rng = random.new(each(0..6)), trial = Trial {}, overfull_count = 0
-  for _ in 0..600 {
+  for _ in 0..720 {
     match rng.below(25) {
       0 => trial.take_save()
       1 => trial.crash(Limits.all[rng.below(Limits.all.size)], rng.below(2) == 0, edit rng)
@@ -294,7 +341,7 @@ test "a keeper agrees with the model over long, busy runs with crashes" {
 // The model isn't told of the restores, so it goes on answering as the original would.
 test "with the same limits and all receipts, a restored keeper answers as the original would" {
   var rng = random.new(each(0..6)), trial = Trial {}
-  for _ in 0..600 {
+  for _ in 0..720 {
     step = random_step(edit rng)
     trial.take_step(step)
     if step is :sweep or rng.below(30) == 0 { trial.take_save() }
