@@ -12,6 +12,8 @@ table limit_of(scope: Scope) -> Limit {
   :everyone   => Limit { capacity: count, window: 24h }
 }
 
+fn roomy_limit_of(_scope: Scope) -> Limit { Limit { capacity: 2 * count, window: 24h } }
+
 // Runs `step` on each number below `count`, and prints the mean time and how many returned true.
 fn measure(label: Str, step: fn(Int) -> Bool) {
   start = Clock.monotonic()
@@ -52,4 +54,13 @@ fn main() {
 
   rng.shuffle(edit receipts)
   measure("refund, in random order", n => keeper.refund(receipts[n]))
+
+  keeper = Keeper.new(roomy_limit_of)
+  receipts.clear()
+  for _ in 0..count {
+    if keeper.admit([:everyone], 2, start) is :admitted(receipt) { receipts.push(receipt) }
+  }
+
+  rng.shuffle(edit receipts)
+  measure("lower, in random order", n => keeper.lower(receipts[n], 1) == 1)
 }

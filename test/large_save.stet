@@ -1,7 +1,7 @@
 // Saves and restores a keeper that holds a million payments, and checks how long that takes.
 
 import bytes { Bytes }
-import quotas { Keeper, Limit, Receipt }
+import quotas { Keeper, Limit, Lowering, Receipt }
 
 const payment_count = 1_000_000
 const card_count = 50_000
@@ -56,6 +56,18 @@ fn main() {
   for receipt in refunded { _ = keeper.refund(receipt) }
   check_restore("restore from the receipts alone", keeper, keys, () => {
     Keeper.restore(first_save, limit_of, receipts, refunded) catch _ {
+      panic("they're from one keeper")
+    }
+  })
+
+  lowerings = receipts.map(receipt => Lowering { receipt, final_weight: receipt.weight / 2 })
+  for lowering in lowerings { _ = keeper.lower(lowering.receipt, lowering.final_weight) }
+  check_restore("save and restore, with each payment lowered", keeper, keys, () => {
+    Keeper.restore(keeper.save(), limit_of, [], []) catch _ { panic("the save is intact") }
+  })
+
+  check_restore("restore from the lowerings alone", keeper, keys, () => {
+    Keeper.restore(first_save, limit_of, [], refunded, lowerings) catch _ {
       panic("they're from one keeper")
     }
   })

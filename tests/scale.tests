@@ -2,6 +2,7 @@
 // take minutes, and run out of time.
 
 import quotas { Keeper, Limit, Receipt, Weight }
+import random
 
 const count = 100_000
 
@@ -38,6 +39,35 @@ test "a full log stays quick to refuse from, refund from and refill" {
     expect keeper.refund(receipt)
     expect keeper.admit(["all"], 1, at(500ms)) is :admitted(_)
   }
+}
+
+fn daily_limit(_key: Text) -> Limit { Limit { capacity: 10_000_000, window: 24h } }
+
+test "each of very many admissions can be lowered twice, in any order" {
+  set_time_limit(10s)
+  var keeper = Keeper<Text>.new(daily_limit), rng = random.new(1)
+  var receipts = List.filled_by(200_000, n => {
+    Request { keys: ["all"], weight: 10, now: n * 1ms }.admit_to(edit keeper)
+  })
+
+  for final_weight in [7, 4] {
+    rng.shuffle(edit receipts)
+    for receipt in receipts { expect keeper.lower(receipt, final_weight) == 3 }
+  }
+
+  expect keeper.remaining("all", keeper.clock) == 9_200_000
+}
+
+test "a request for very many keys is quick to lower, before and after a restart" {
+  distinct_count = each(1, count)
+  keys = List.filled_by(count, n => "{n % distinct_count}")
+  var keeper = Keeper<Text>.new(limit_of)
+  receipt = Request { keys, weight: 10 }.admit_to(edit keeper)
+  expect keeper.lower(receipt, 7) == 3
+
+  keeper = Keeper.restore(keeper.save(), limit_of, [], [])
+  expect keeper.lower(receipt, 4) == 3
+  expect keys.all(key => keeper.remaining(key, at(0s)) == count - 4)
 }
 
 test "another keeper's receipt for very many keys is quick to refuse" {
