@@ -3,7 +3,7 @@
 
 import bytes { Bytes }
 import io
-import quotas { Keeper, Limit, Receipt, Weight }
+import quotas { Damaged, Keeper, Limit, Lowering, Receipt, Weight }
 
 type Cap = card(Text) | all_cards
 
@@ -14,10 +14,22 @@ table limit_of(cap: Cap) -> Limit {
   :all_cards => Limit { capacity: 1200, window: 24h }
 }
 
-fn receipts_in(folder: Path) -> List<Receipt<Cap>> {
+fn ids_in(folder: Path) -> List<Int> {
   io.make_folders(folder)
-  ids = io.list_names(folder).filter_map(name => name.to_int())  // A crash can leave other files.
-  ids.map(id => Receipt<Cap>.from_bytes(io.read("{folder}/{id}")))
+  io.list_names(folder).filter_map(name => name.to_int())  // A crash can leave other files.
+}
+
+fn receipts_in(folder: Path) -> List<Receipt<Cap>> {
+  ids_in(folder).map(id => Receipt<Cap>.from_bytes(io.read("{folder}/{id}")))
+}
+
+fn receipt_for(id: Int) -> Receipt<Cap> { Receipt<Cap>.from_bytes(io.read("paid/{id}")) }
+
+fn stored_lowerings() -> List<Lowering<Cap>> {
+  ids_in("lowered").map(id => {
+    dollars = io.read("lowered/{id}").to_int() else fail Damaged {}
+    Lowering { receipt: receipt_for(id), final_weight: Weight.of(dollars) else fail Damaged {} }
+  })
 }
 
 // If this fails, stop. A new keeper in its place would give everyone a fresh allowance.
@@ -26,7 +38,7 @@ fn start() -> Keeper<Cap> {
     Keeper<Cap>.new(limit_of).save()
   }
 
-  Keeper.restore(save, limit_of, receipts_in("paid"), receipts_in("refunded"))
+  Keeper.restore(save, limit_of, receipts_in("paid"), receipts_in("refunded"), stored_lowerings())
 }
 
 // Returns the payment's number, which is all that a client should be given.
@@ -39,10 +51,19 @@ fn pay(edit keeper: Keeper<Cap>, card: Str, dollars: Weight) -> Int? {
 }
 
 fn refund(edit keeper: Keeper<Cap>, id: Int) {
-  receipt = Receipt<Cap>.from_bytes(io.read("paid/{id}"))
-  if keeper.refund(receipt) {
-    io.save("refunded/{id}", receipt.to_bytes())           // Store it first,
-    Console.print("${receipt.weight} may be spent again")  // and then act on it.
+  receipt = receipt_for(id)
+  given_back = keeper.lower(receipt, 0)  // This is a refund that also says how much was left.
+  if given_back > 0 {
+    io.save("refunded/{id}", receipt.to_bytes())       // Store it first,
+    Console.print("${given_back} may be spent again")  // and then act on it.
+  }
+}
+
+fn settle(edit keeper: Keeper<Cap>, id: Int, dollars: Weight) {
+  given_back = keeper.lower(receipt_for(id), dollars)
+  if given_back > 0 {
+    io.save("lowered/{id}", "{dollars}")               // Store it first,
+    Console.print("${given_back} may be spent again")  // and then act on it.
   }
 }
 
@@ -51,4 +72,5 @@ fn main() {
   _ = pay(edit keeper, "ann", 300)
   io.save("save", keeper.save())  // Do this now and then.
   if pay(edit keeper, "bo", 450) is some(id) { refund(edit keeper, id) }
+  if pay(edit keeper, "cy", 100) is some(id) { settle(edit keeper, id, 40) }
 }
