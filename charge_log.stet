@@ -200,6 +200,10 @@ pub spec fn Charge.is_at_least(self, other: Charge<K>) -> Bool {
   @as_admitted() == other.as_admitted() and @weight >= other.weight
 }
 
+pub spec fn has_at_least<K: Key + Copy + Owned>(charges: [Charge<K>], least: Charge<K>) -> Bool {
+  any charge in charges { charge.is_at_least(least) }
+}
+
 // The charges with one admission at no more than `weight`, or without it if that's 0.
 pub spec fn lowered<K: Key + Copy + Owned>(
   charges: [Charge<K>],

@@ -2,18 +2,22 @@
 
 part proofs/restart_laws, proofs/crash_law
 
-import ./charge_log { Charge, except_for, held, live }
+import ./charge_log { Charge, held, live, lowered }
 import ./envelope { is_damaged_copy }
 import ./quotas {
-  Conflict, Damaged, Decision, Keeper, Limit, Receipt, Snapshot, Weight, are_in_order,
-  can_follow_on, lists, names,
+  Conflict, Damaged, Decision, Keeper, Limit, Lowering, Receipt, Snapshot, Weight, are_in_order,
+  can_follow_on, goes_below, lists, lists_at_least, names, receipts_of,
 }
 
 // A call with any arguments at all: times needn't be in order, and receipts needn't be genuine.
-pub type Call = admit(List<Text>, Weight, Moment) | refund(Receipt<Text>) | sweep(Moment)
+pub type Call =
+  | admit(List<Text>, Weight, Moment)
+  | refund(Receipt<Text>)
+  | lower(Receipt<Text>, Weight)
+  | sweep(Moment)
 
-// Makes the calls on a new keeper, and returns a ledger of one key's unrefunded admissions. The
-// ledger is kept from the receipts alone, and nothing in it ever expires.
+// Makes the calls on a new keeper, and returns a ledger of one key's unrefunded admissions, at
+// their final weights. The ledger is kept from the receipts alone, and nothing in it ever expires.
 pub fn run_with_ledger(
   take limit_of: fn(Text) -> Limit,
   calls: [Call],
@@ -48,13 +52,25 @@ pub fn run_with_ledger(
       }
       :refund(receipt) => {
         _ = keeper.refund(receipt)
-        proof refunding_stays_within(ledger, limit, entry_of(receipt))
-        proof refunding_commutes(
+        proof lowering_stays_within(ledger, limit, entry_of(receipt), 0)
+        proof lowering_commutes(
           ledger,
           keeper.clock.micros() - limit.window.micros(),
           entry_of(receipt),
+          0,
         )
-        if receipt.keys.has(key) { ledger.retain(charge => charge != entry_of(receipt)) }
+        ledger = ledger_after(ledger, receipt, 0)
+      }
+      :lower(receipt, weight) => {
+        _ = keeper.lower(receipt, weight)
+        proof lowering_stays_within(ledger, limit, entry_of(receipt), weight)
+        proof lowering_commutes(
+          ledger,
+          keeper.clock.micros() - limit.window.micros(),
+          entry_of(receipt),
+          weight,
+        )
+        ledger = ledger_after(ledger, receipt, weight)
       }
       :sweep(now) => keeper.sweep(now)
     }
@@ -94,29 +110,26 @@ pub fn refund_twice(
 ) -> (Bool, Bool) {
   claim not (result.0 and result.1)
 
-  spec entry = entry_of(receipt)
   prove every key: Text {
-    if keeper.charges(key).has(entry) { receipt.id < keeper.next_id }
+    if keeper.holds(key, receipt) { receipt.id < keeper.next_id }
   }
 
   first = keeper.refund(receipt)
   for call in between {
     invariant if first {
-      receipt.id < keeper.next_id
-        and every key in receipt.keys { not keeper.charges(key).has(entry) }
+      receipt.id < keeper.next_id and every key in receipt.keys { not keeper.holds(key, receipt) }
     }
 
     spec before = keeper
     match call {
       :admit(keys, weight, now) => _ = keeper.admit(keys, weight, now)
       :refund(other) => _ = keeper.refund(other)
+      :lower(other, weight) => _ = keeper.lower(other, weight)
       :sweep(now) => keeper.sweep(now)
     }
 
     prove every key: Text {
-      if keeper.charges(key).has(entry) {
-        before.charges(key).has(entry) or receipt.id == before.next_id
-      }
+      if keeper.holds(key, receipt) { before.holds(key, receipt) or receipt.id == before.next_id }
     } by {
       cases call
     }
@@ -141,6 +154,7 @@ fn run_with_receipts(
         if keeper.admit(keys, weight, now) is :admitted(receipt) { issued.push(receipt) }
       }
       :refund(receipt) => _ = keeper.refund(receipt)
+      :lower(receipt, weight) => _ = keeper.lower(receipt, weight)
       :sweep(now) => keeper.sweep(now)
     }
   }
@@ -201,6 +215,7 @@ pub fn run_with_peaks(
     match call {
       :admit(keys, weight, now) => _ = keeper.admit(keys, weight, now)
       :refund(receipt) => _ = keeper.refund(receipt)
+      :lower(receipt, weight) => _ = keeper.lower(receipt, weight)
       :sweep(now) => keeper.sweep(now)
     }
 
@@ -222,6 +237,27 @@ fn entry_of(receipt: Receipt<Text>) -> Charge<Text> {
     admitted_weight: receipt.weight,
     keys: Frozen.of(receipt.keys),
   }
+}
+
+// Returns the ledger with the receipt's entry at no more than this weight, or without it for 0.
+fn ledger_after(
+  ledger: [Charge<Text>],
+  receipt: Receipt<Text>,
+  weight: Weight,
+) -> List<Charge<Text>> {
+  claim result == lowered(ledger, entry_of(receipt), weight)
+
+  if weight == 0 {
+    return ledger.filter(entry => not is_entry_of(entry, receipt))
+  }
+
+  ledger.map(entry => {
+    if is_entry_of(entry, receipt) {
+      Charge { ..entry, weight: min(entry.weight, weight) }
+    } else {
+      entry
+    }
+  })
 }
 
 spec fn weight_between(ledger: [Charge<Text>], start: Int, end: Int) -> Int {
@@ -249,10 +285,10 @@ spec fn accounts_for(issued: [Receipt<Text>], keeper: Keeper<Text>) -> Bool {
   }
 }
 
-spec fn is_entry_of(charge: Charge<Text>, receipt: Receipt<Text>) -> Bool {
+fn is_entry_of(charge: Charge<Text>, receipt: Receipt<Text>) -> Bool {
   charge.id == receipt.id
     and charge.at == receipt.at.micros()
-    and charge.weight == receipt.weight
+    and charge.admitted_weight == receipt.weight
     and charge.keys?.value == receipt.keys
 }
 
@@ -270,11 +306,22 @@ proof fn held_stays_within(ledger: [Charge<Text>], limit: Limit, now: Moment) {
   prove held(ledger, start - 1) == weight_between(ledger, start, start + limit.window.micros())
 }
 
-proof fn refunding_stays_within(ledger: [Charge<Text>], limit: Limit, refunded: Charge<Text>) {
+proof fn lowering_stays_within(
+  ledger: [Charge<Text>],
+  limit: Limit,
+  admitted: Charge<Text>,
+  weight: Weight,
+) {
   require is_within(ledger, limit), every charge in ledger { charge.weight > 0 }
-  claim is_within(except_for(ledger, refunded), limit)
+  claim is_within(lowered(ledger, admitted, weight), limit)
 }
 
-proof fn refunding_commutes(ledger: [Charge<Text>], cutoff: Int, refunded: Charge<Text>) {
-  claim live(except_for(ledger, refunded), cutoff) == except_for(live(ledger, cutoff), refunded)
+proof fn lowering_commutes(
+  ledger: [Charge<Text>],
+  cutoff: Int,
+  admitted: Charge<Text>,
+  weight: Weight,
+) {
+  claim live(lowered(ledger, admitted, weight), cutoff)
+    == lowered(live(ledger, cutoff), admitted, weight)
 }

@@ -11,7 +11,7 @@ must only panic explicitly
 part restart, stored, proofs/quotas
 
 import bytes { Anywhere, Bytes }
-import ./charge_log { Charge, can_follow, held, live, lowered, with_weight }
+import ./charge_log { Charge, can_follow, has_at_least, held, live, lowered, with_weight }
 import ./envelope
 import ./key_logs { KeyLogs, busy_count, is_busy, is_compact, keeps_places, stored }
 
@@ -222,6 +222,7 @@ pub fn Keeper.lower(edit self, receipt: Receipt<K>, final_weight: Weight) -> Wei
 
   charge = @find_charge(receipt) else return 0
   if charge.weight <= final_weight { return 0 }
+  prove every key: K { receipt.keys.has(key) or not @charges(key).has(charge) }
   for done, key in receipt.keys {
     invariant every other: K { @log_size(other) <= (old self).log_size(other) }
     invariant every other: K {
@@ -233,8 +234,28 @@ pub fn Keeper.lower(edit self, receipt: Receipt<K>, final_weight: Weight) -> Wei
         }
     }
 
-    proof charge_log.except_for_twice((old self).charges(key), charge)
+    proof charge_log.with_weight_twice((old self).charges(key), charge, final_weight)
     @logs.lower(key, charge, final_weight, @limit_of(key).cutoff(@clock))
+  }
+
+  prove every key: K {
+    @charges(key) == with_weight((old self).charges(key), charge, final_weight)
+      and @charges(key) == lowered((old self).charges(key), receipt.charge(), final_weight)
+  } by {
+    charge_log.lowering_changes_one((old self).charges(key), charge, final_weight)
+  }
+
+  // Each key's copy of the charge has changed alike, so those with the same id still agree.
+  prove every key: K {
+    @charges(key).size <= (old self).charges(key).size and every each in @charges(key) {
+      if each.id == charge.id {
+        (old self).charges(key).has(charge) and each == Charge { ..charge, weight: final_weight }
+      } else {
+        (old self).charges(key).has(each)
+      }
+    }
+  } by {
+    charge_log.with_weight_members((old self).charges(key), charge, final_weight)
   }
 
   proof backlog_falls(old self, self)
@@ -246,7 +267,9 @@ pub fn Keeper.lower(edit self, receipt: Receipt<K>, final_weight: Weight) -> Wei
 fn Keeper.find_charge(self, receipt: Receipt<K>) -> Charge<K>? {
   claim (result is not none) == any key in receipt.keys { @holds(key, receipt) }
   claim if result is some(charge) {
-    charge.as_admitted() == receipt.charge() and @has_charge(charge)
+    charge.as_admitted() == receipt.charge() and charge.weight > 0 and every key: K {
+      every each in @charges(key) { each.id != charge.id or each == charge }
+    }
   }
 
   for key in receipt.keys {

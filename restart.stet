@@ -104,10 +104,17 @@ pub fn Keeper.restore<K: Key + Copy + Owned + Bytes<Anywhere>>(
 
   snapshot = Snapshot<K>.from_bytes(save) else fail Damaged {}
   var keeper = Keeper.from_snapshot(snapshot, limit_of)
+  spec saved = keeper
+  spec admitted = given_out + refunded + receipts_of(lowerings)
   keeper.catch_up(given_out + refunded + lowerings.map(lowering => lowering.receipt))
+  spec caught_up = keeper
+  proof catching_up_adds(snapshot, admitted, saved, keeper)
   keeper.refund_all(refunded)
+  proof refunding_removes(caught_up, keeper, refunded)
   keeper.lower_all(lowerings)
+  spec unswept = keeper
   keeper.sweep(keeper.clock)
+  prove every key: K { keeper.charges(key) == unswept.charges(key) }
   keeper
 }
 
@@ -210,7 +217,16 @@ fn Keeper.catch_up(edit self, take receipts: List<Receipt<K>>) fails Conflict {
 
   later = numbered_from(@next_id, receipts)
   proof order_shows_conflicts(old receipts, later, @next_id, @clock)
-  @replay(later, full_weights(later))
+  weights = full_weights(later)
+  prove every key: K, charge: Charge<K> {
+    lists_at(later, weights, key, charge) == lists(later, key, charge)
+  }
+
+  prove every key: K, charge: Charge<K> {
+    lists(later, key, charge) == (charge.id >= @next_id and lists(old receipts, key, charge))
+  }
+
+  @replay(later, weights)
 }
 
 fn Keeper.refund_all(edit self, refunded: [Receipt<K>]) {
@@ -251,7 +267,9 @@ fn Keeper.lower_all(edit self, lowerings: [Lowering<K>]) {
         == ((old self).counts_at_least(key, charge) and not goes_below(lowerings[..done], charge))
     }
 
+    spec before = self
     _ = @lower(lowering.receipt, lowering.final_weight)
+    proof lowering_caps(before, self, lowering.receipt, lowering.final_weight)
   }
 }
 
@@ -428,7 +446,7 @@ internal spec fn goes_below<K: Key + Copy + Owned>(
 // Whether this charge has some weight, and its admission counts against the key for that or more.
 // Knowing that of every charge is knowing just what the key holds.
 internal spec fn Keeper.counts_at_least(self, key: K, charge: Charge<K>) -> Bool {
-  charge.weight > 0 and any each in @charges(key) { each.is_at_least(charge) }
+  charge.weight > 0 and has_at_least(@charges(key), charge)
 }
 
 internal spec fn Snapshot.counts_at_least(self, key: K, charge: Charge<K>) -> Bool {

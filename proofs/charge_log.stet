@@ -72,9 +72,51 @@ pub proof fn held_of_live<K: Key + Copy + Owned>(charges: [Charge<K>], cutoff: I
   }
 }
 
-pub proof fn except_for_twice<K: Key + Copy + Owned>(charges: [Charge<K>], removed: Charge<K>) {
-  claim except_for(except_for(charges, removed), removed) == except_for(charges, removed)
-  claim not except_for(charges, removed).has(removed)
+pub proof fn with_weight_twice<K: Key + Copy + Owned>(
+  charges: [Charge<K>],
+  changed: Charge<K>,
+  weight: Int,
+) {
+  require weight < changed.weight
+
+  spec once = with_weight(charges, changed, weight)
+  claim with_weight(once, changed, weight) == once
+}
+
+// A list that has no other charge with this id is lowered by changing just this one.
+pub proof fn lowering_changes_one<K: Key + Copy + Owned>(
+  charges: [Charge<K>],
+  changed: Charge<K>,
+  weight: Int,
+) {
+  require weight < changed.weight,
+    every charge in charges { charge.id != changed.id or charge == changed }
+  claim lowered(charges, changed.as_admitted(), weight) == with_weight(charges, changed, weight)
+  claim charges.has(changed) or with_weight(charges, changed, weight) == charges
+}
+
+pub proof fn with_weight_members<K: Key + Copy + Owned>(
+  charges: [Charge<K>],
+  changed: Charge<K>,
+  weight: Int,
+) {
+  claim with_weight(charges, changed, weight).size <= charges.size
+  claim every charge in with_weight(charges, changed, weight) {
+    (charges.has(charge) and charge != changed)
+      or (charges.has(changed) and charge == Charge { ..changed, weight })
+  }
+}
+
+pub proof fn lowered_at_least<K: Key + Copy + Owned>(
+  charges: [Charge<K>],
+  admitted: Charge<K>,
+  weight: Int,
+  least: Charge<K>,
+) {
+  require weight >= 0, least.weight > 0
+  claim has_at_least(lowered(charges, admitted, weight), least)
+    == (has_at_least(charges, least)
+      and not (admitted == least.as_admitted() and weight < least.weight))
 }
 
 pub proof fn live_ids_rise<K: Key + Copy + Owned>(log: ChargeLog<K>, cutoff: Int) {

@@ -17,10 +17,18 @@ pub fn restored_is_whole(
   take limit_of: fn(Text) -> Limit,
   given_out: [Receipt<Text>],
   refunded: [Receipt<Text>],
+  lowerings: [Lowering<Text>],
 ) -> Keeper<Text> fails Damaged | Conflict {
   claim if succeeds { is_whole(result) }
 
-  Keeper.restore(save, limit_of, given_out, refunded)
+  keeper = Keeper<Text>.restore(save, limit_of, given_out, refunded, lowerings)
+  proof {
+    if Snapshot<Text>.from_bytes(save) is some(snapshot) {
+      restoring_makes_whole(snapshot, Journal { given_out, refunded, lowerings }, keeper)
+    }
+  }
+
+  keeper
 }
 
 pub fn stays_whole(edit keeper: Keeper<Text>, call: Call) {
@@ -30,12 +38,17 @@ pub fn stays_whole(edit keeper: Keeper<Text>, call: Call) {
   match call {
     :admit(keys, weight, now) => _ = keeper.admit(keys, weight, now)
     :refund(receipt) => _ = keeper.refund(receipt)
+    :lower(receipt, weight) => _ = keeper.lower(receipt, weight)
     :sweep(now) => keeper.sweep(now)
   }
 }
 
 // What a keeper has done since it was saved.
-pub data Journal { given_out: List<Receipt<Text>> = [], refunded: List<Receipt<Text>> = [] }
+pub data Journal {
+  given_out: List<Receipt<Text>> = [],
+  refunded: List<Receipt<Text>> = [],
+  lowerings: List<Lowering<Text>> = [],
+}
 
 // Saves a keeper, makes any calls but sweeps, and restores the save with the same limits.
 pub fn crash_and_restore(
@@ -56,7 +69,7 @@ pub fn crash_and_restore(
   proof snapshot_is_faithful(saved, snapshot)
 
   restored = Keeper<Text>.restore(
-    save, keeper.limit_of, stored.given_out, stored.refunded,
+    save, keeper.limit_of, stored.given_out, stored.refunded, stored.lowerings,
   ) catch _ {
     return proof_only(not is_complete)
   }
@@ -68,7 +81,8 @@ pub fn crash_and_restore(
   proof_only(if is_complete { are_alike(restored, keeper) } else { true })
 }
 
-// Makes the calls that aren't sweeps, and notes each receipt, and each refund that returned true.
+// Makes the calls that aren't sweeps, and notes each receipt, and each refund or lowering that
+// freed some weight.
 fn run_with_journal(edit keeper: Keeper<Text>, calls: [Call]) -> Journal {
   claim leads_to(old keeper, result, keeper)
 
@@ -81,21 +95,19 @@ fn run_with_journal(edit keeper: Keeper<Text>, calls: [Call]) -> Journal {
         if keeper.admit(keys, weight, now) is :admitted(receipt) { journal.given_out.push(receipt) }
       }
       :refund(receipt) => {
-        prove every key: Text {
-          if keeper.charges(key).has(receipt.charge()) {
-            receipt.id < old keeper.next_id or journal.given_out.has(receipt)
-          }
-        } by {
-          prove if (old keeper).charges(key).has(receipt.charge()) {
-            receipt.id < old keeper.next_id
-          }
-
-          prove every each in journal.given_out {
-            each.charge() != receipt.charge() or each == receipt
-          }
+        proof held_is_known(old keeper, journal, keeper, receipt)
+        spec before = keeper
+        if keeper.refund(receipt) { journal.refunded.push(receipt) }
+        proof quotas.lowering_caps(before, keeper, receipt, 0)
+      }
+      :lower(receipt, final_weight) => {
+        proof held_is_known(old keeper, journal, keeper, receipt)
+        spec before = keeper
+        if keeper.lower(receipt, final_weight) > 0 {
+          journal.lowerings.push(Lowering { receipt, final_weight })
         }
 
-        if keeper.refund(receipt) { journal.refunded.push(receipt) }
+        proof quotas.lowering_caps(before, keeper, receipt, final_weight)
       }
       :sweep(_) => {}
     }
@@ -126,6 +138,7 @@ pub fn answer_alike(
       is_same_quote and is_same_decision
     }
     :refund(receipt) => this.refund(receipt) == that.refund(receipt)
+    :lower(receipt, weight) => this.lower(receipt, weight) == that.lower(receipt, weight)
     :sweep(now) => {
       this.sweep(now)
       that.sweep(now)
@@ -165,7 +178,7 @@ spec fn is_whole(keeper: Keeper<Text>) -> Bool {
 }
 
 // Whether the stored lists have all that's in the journal, in any order and any number of times,
-// and otherwise only receipts and refunds from before the save.
+// and otherwise only receipts, refunds and lowerings from before the save.
 spec fn covers(stored: Journal, journal: Journal, saved: Keeper<Text>) -> Bool {
   every receipt in journal.given_out { stored.given_out.has(receipt) }
     and every receipt in journal.refunded { stored.refunded.has(receipt) }
@@ -174,7 +187,16 @@ spec fn covers(stored: Journal, journal: Journal, saved: Keeper<Text>) -> Bool {
     }
     and every receipt in stored.refunded {
       journal.refunded.has(receipt)
-        or (receipt.id < saved.next_id and not saved.has_charge(receipt.charge()))
+        or (receipt.id < saved.next_id and every key: Text { not saved.holds(key, receipt) })
+    }
+    and every lowering in journal.lowerings { stored.lowerings.has(lowering) }
+    and every lowering in stored.lowerings {
+      journal.lowerings.has(lowering)
+        or (lowering.receipt.id < saved.next_id and every key: Text, charge: Charge<Text> {
+          if saved.charges(key).has(charge) and charge.as_admitted() == lowering.receipt.charge() {
+            charge.weight <= lowering.final_weight
+          }
+        })
     }
 }
 
@@ -185,13 +207,68 @@ spec fn leads_to(before: Keeper<Text>, journal: Journal, after: Keeper<Text>) ->
     and every receipt in journal.refunded {
       receipt.id < before.next_id or journal.given_out.has(receipt)
     }
+    and every lowering in journal.lowerings {
+      lowering.receipt.id < before.next_id or journal.given_out.has(lowering.receipt)
+    }
     and every key: Text, charge: Charge<Text> {
-      was_admitted = before.charges(key).has(charge) or lists(journal.given_out, key, charge)
-      after.charges(key).has(charge)
+      was_admitted =
+        before.counts_at_least(key, charge) or lists_at_least(journal.given_out, key, charge)
+      after.counts_at_least(key, charge)
         == (was_admitted
           and after.is_in_window(key, charge)
-          and not lists(journal.refunded, key, charge))
+          and not lists(journal.refunded, key, charge.as_admitted())
+          and not goes_below(journal.lowerings, charge))
     }
+}
+
+proof fn held_is_known(
+  before: Keeper<Text>,
+  journal: Journal,
+  after: Keeper<Text>,
+  receipt: Receipt<Text>,
+) {
+  require leads_to(before, journal, after)
+  claim every key: Text {
+    if after.holds(key, receipt) {
+      receipt.id < before.next_id or journal.given_out.has(receipt)
+    }
+  }
+
+  prove every each in journal.given_out { each.charge() != receipt.charge() or each == receipt }
+}
+
+proof fn restoring_makes_whole(snapshot: Snapshot<Text>, stored: Journal, keeper: Keeper<Text>) {
+  spec admitted = stored.given_out + stored.refunded + receipts_of(stored.lowerings)
+
+  require snapshot.is_valid(), can_follow_on(admitted, snapshot.next_id, snapshot.clock)
+  require keeper.is_restored_from(snapshot, stored.given_out, stored.refunded, stored.lowerings)
+
+  claim is_whole(keeper)
+
+  prove every key: Text, charge: Charge<Text> {
+    if keeper.charges(key).has(charge) { keeper.counts_at_least(key, charge) }
+  }
+
+  prove every key: Text, charge: Charge<Text> {
+    if keeper.charges(key).has(charge) {
+      lists(snapshot.admissions, key, charge.as_admitted())
+        or (charge.id >= snapshot.next_id and lists(admitted, key, charge.as_admitted()))
+    }
+  }
+
+  prove every key: Text, other: Text, charge: Charge<Text> {
+    if keeper.charges(key).has(charge)
+        and names(charge, other)
+        and keeper.is_in_window(other, charge) {
+      keeper.charges(other).has(charge)
+    }
+  } by {
+    prove snapshot.counts_at_least(other, charge) == snapshot.counts_at_least(key, charge)
+    prove lists(admitted, other, charge.as_admitted()) == lists(admitted, key, charge.as_admitted())
+    prove lists(stored.refunded, other, charge.as_admitted())
+      == lists(stored.refunded, key, charge.as_admitted())
+    prove keeper.counts_at_least(other, charge)
+  }
 }
 
 proof fn snapshot_is_faithful(keeper: Keeper<Text>, snapshot: Snapshot<Text>) {
@@ -210,20 +287,60 @@ proof fn restored_is_alike(
   require snapshot.clock == saved.clock and snapshot.next_id == saved.next_id
   require saved.is_charged_for(snapshot)
   require leads_to(saved, journal, original), covers(stored, journal, saved)
-  require restored.is_restored_from(snapshot, stored.given_out, stored.refunded, [])
+  require restored.is_restored_from(snapshot, stored.given_out, stored.refunded, stored.lowerings)
   require identical(restored.limit_of, original.limit_of)
   claim are_alike(restored, original)
 
+  admitted = stored.given_out + stored.refunded + receipts_of(stored.lowerings)
+  prove every receipt in admitted { receipt.id < saved.next_id or journal.given_out.has(receipt) }
   prove restored.next_id == original.next_id and restored.clock == original.clock
   prove every key: Text, charge: Charge<Text> {
-    restored.charges(key).has(charge) == original.charges(key).has(charge)
+    restored.counts_at_least(key, charge) == original.counts_at_least(key, charge)
+  } by {
+    if original.is_in_window(key, charge) {
+      prove snapshot.counts_at_least(key, charge) == saved.counts_at_least(key, charge)
+        or not saved.is_in_window(key, charge)
+      prove saved.is_in_window(key, charge)
+      if charge.id >= saved.next_id {
+        prove not saved.counts_at_least(key, charge)
+        prove lists(admitted, key, charge.as_admitted())
+          == lists(journal.given_out, key, charge.as_admitted())
+        prove lists(stored.refunded, key, charge.as_admitted())
+          == lists(journal.refunded, key, charge.as_admitted())
+        prove goes_below(stored.lowerings, charge) == goes_below(journal.lowerings, charge)
+      } else {
+        prove not lists(journal.given_out, key, charge.as_admitted())
+        if saved.counts_at_least(key, charge) {
+          prove lists(stored.refunded, key, charge.as_admitted())
+            == lists(journal.refunded, key, charge.as_admitted())
+          prove goes_below(stored.lowerings, charge) == goes_below(journal.lowerings, charge)
+        }
+      }
+    }
   }
+
+  same_weights_same_members(restored, original)
+  same_weights_same_members(original, restored)
 
   prove every key: Text { restored.charges(key) == original.charges(key) } by {
     // Both lists are in order, so having the same members makes them equal.
     charges_are_in_order(restored, key)
     charges_are_in_order(original, key)
     same_members_sorted(restored.charges(key), original.charges(key), (a, b) => a.id < b.id)
+  }
+}
+
+proof fn same_weights_same_members(this: Keeper<Text>, that: Keeper<Text>) {
+  require every key: Text, charge: Charge<Text> {
+    this.counts_at_least(key, charge) == that.counts_at_least(key, charge)
+  }
+
+  claim every key: Text, charge: Charge<Text> {
+    if this.charges(key).has(charge) { that.charges(key).has(charge) }
+  } by {
+    prove this.counts_at_least(key, charge)
+    prove every each in that.charges(key) { that.counts_at_least(key, each) }
+    prove every each in this.charges(key) { each.id != charge.id or each == charge }
   }
 }
 

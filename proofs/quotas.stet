@@ -58,3 +58,64 @@ proof fn order_shows_conflicts<K: Key + Copy + Owned>(
   require is_selection(selected, receipts, next_id)
   claim are_in_order(selected, next_id, clock) == can_follow_on(receipts, next_id, clock)
 }
+
+internal proof fn lowering_caps<K: Key + Copy + Owned>(
+  before: Keeper<K>,
+  after: Keeper<K>,
+  receipt: Receipt<K>,
+  weight: Weight,
+) {
+  require every key: K {
+    after.charges(key) == lowered(before.charges(key), receipt.charge(), weight)
+  }
+
+  claim every key: K, charge: Charge<K> {
+    after.counts_at_least(key, charge)
+      == (before.counts_at_least(key, charge)
+        and not (receipt.charge() == charge.as_admitted() and weight < charge.weight))
+  } by {
+    if charge.weight > 0 {
+      charge_log.lowered_at_least(before.charges(key), receipt.charge(), weight, charge)
+    }
+  }
+}
+
+proof fn catching_up_adds<K: Key + Copy + Owned>(
+  snapshot: Snapshot<K>,
+  admitted: [Receipt<K>],
+  before: Keeper<K>,
+  after: Keeper<K>,
+) {
+  require before.is_charged_for(snapshot),
+    identical(after.limit_of, before.limit_of),
+    after.clock >= before.clock
+  require every key: K, charge: Charge<K> {
+    after.charges(key).has(charge)
+      == (after.is_in_window(key, charge)
+        and (before.charges(key).has(charge)
+          or (charge.id >= snapshot.next_id and lists(admitted, key, charge))))
+  }
+
+  claim every key: K, charge: Charge<K> {
+    after.counts_at_least(key, charge)
+      == (after.is_in_window(key, charge)
+        and (snapshot.counts_at_least(key, charge)
+          or (charge.id >= snapshot.next_id and lists_at_least(admitted, key, charge))))
+  }
+}
+
+proof fn refunding_removes<K: Key + Copy + Owned>(
+  before: Keeper<K>,
+  after: Keeper<K>,
+  refunded: [Receipt<K>],
+) {
+  require every key: K, charge: Charge<K> {
+    after.charges(key).has(charge)
+      == (before.charges(key).has(charge) and not lists(refunded, key, charge.as_admitted()))
+  }
+
+  claim every key: K, charge: Charge<K> {
+    after.counts_at_least(key, charge)
+      == (before.counts_at_least(key, charge) and not lists(refunded, key, charge.as_admitted()))
+  }
+}

@@ -32,12 +32,13 @@ pub fn restore_other_bytes(
   keeper: Keeper<Text>,
   given_out: [Receipt<Text>],
   refunded: [Receipt<Text>],
+  lowerings: [Lowering<Text>],
 ) -> ProofOnly<Bool> {
   claim result
 
   stored = receipt.to_bytes()
   save = keeper.save()
-  _ = Keeper<Text>.restore(other, keeper.limit_of, given_out, refunded) catch failure {
+  _ = Keeper<Text>.restore(other, keeper.limit_of, given_out, refunded, lowerings) catch failure {
     if failure is Damaged(_) { return proof_only(true) }
     keeper
   }
@@ -55,6 +56,7 @@ pub fn call_any_keeper(edit keeper: Keeper<Text>, call: Call, key: Text) {
   match call {
     :admit(keys, weight, now) => _ = keeper.admit(keys, weight, now)
     :refund(receipt) => _ = keeper.refund(receipt)
+    :lower(receipt, weight) => _ = keeper.lower(receipt, weight)
     :sweep(now) => keeper.sweep(now)
   }
 }
