@@ -1,8 +1,8 @@
 // Laws about several calls. This file is only here for its proofs, and users can't import it.
 
-part proofs/restart_laws, proofs/crash_law
+part proofs/lowering_laws, proofs/restart_laws, proofs/crash_law
 
-import ./charge_log { Charge, held, live, lowered }
+import ./charge_log { Charge, held, live, lowered, with_weight }
 import ./envelope { is_damaged_copy }
 import ./quotas {
   Conflict, Damaged, Decision, Keeper, Limit, Lowering, Receipt, Snapshot, Weight, are_in_order,

@@ -129,6 +129,12 @@ pub fn Keeper.admit(edit self, keys: [K], weight: Weight, now: Moment) -> Decisi
   // Each key now holds what it would have held anyway, and this weight.
   prove every key in keys {
     weight == 0 or @used(key, at) == (old self).used(key, at) + weight
+  } by {
+    charge_log.held_with_one_more(
+      (old self).charges(key),
+      receipt.charge(),
+      @limit_of(key).cutoff(at),
+    )
   }
 
   :admitted(receipt)

@@ -72,6 +72,15 @@ pub proof fn held_of_live<K: Key + Copy + Owned>(charges: [Charge<K>], cutoff: I
   }
 }
 
+pub proof fn held_with_one_more<K: Key + Copy + Owned>(
+  charges: [Charge<K>],
+  next: Charge<K>,
+  cutoff: Int,
+) {
+  require next.at > cutoff, every charge in charges { charge.weight >= 0 }
+  claim held(live(charges, cutoff) + [next], cutoff) == held(charges, cutoff) + next.weight
+}
+
 pub proof fn with_weight_twice<K: Key + Copy + Owned>(
   charges: [Charge<K>],
   changed: Charge<K>,
