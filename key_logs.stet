@@ -46,7 +46,9 @@ pub fn KeyLogs.add(edit self, key: K, take charge: Charge<K>, cutoff: Int) {
   proof charge_log.live_members(before, cutoff)
   edit log = @by_key.get_or_insert(key, ChargeLog.new())
   log.add(charge)
+  spec added = log.charges
   log.tidy(cutoff)
+  proof charge_log.can_still_follow(added, log.charges, old charge, cutoff)
   @peak_size = max(@peak_size, @by_key.size)
 }
 

@@ -260,8 +260,6 @@ pub fn Keeper.lower(edit self, receipt: Receipt<K>, final_weight: Weight) -> Wei
         (old self).charges(key).has(each)
       }
     }
-  } by {
-    charge_log.with_weight_members((old self).charges(key), charge, final_weight)
   }
 
   proof backlog_falls(old self, self)

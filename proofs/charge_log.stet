@@ -81,6 +81,22 @@ pub proof fn held_with_one_more<K: Key + Copy + Owned>(
   claim held(live(charges, cutoff) + [next], cutoff) == held(charges, cutoff) + next.weight
 }
 
+// Tidying drops only dead charges, so one that counts can still be added again.
+pub proof fn can_still_follow<K: Key + Copy + Owned>(
+  before: [Charge<K>],
+  after: [Charge<K>],
+  next: Charge<K>,
+  cutoff: Int,
+) {
+  require can_follow(before, next), before.has(next), next.at > cutoff, is_in_order(after)
+  require adds_nothing(before, after), live(after, cutoff) == live(before, cutoff)
+  claim can_follow(after, next)
+
+  live_members(before, cutoff)
+  live_members(after, cutoff)
+  prove after.has(next)
+}
+
 pub proof fn with_weight_twice<K: Key + Copy + Owned>(
   charges: [Charge<K>],
   changed: Charge<K>,
@@ -102,30 +118,6 @@ pub proof fn lowering_changes_one<K: Key + Copy + Owned>(
     every charge in charges { charge.id != changed.id or charge == changed }
   claim lowered(charges, changed.as_admitted(), weight) == with_weight(charges, changed, weight)
   claim charges.has(changed) or with_weight(charges, changed, weight) == charges
-}
-
-pub proof fn with_weight_members<K: Key + Copy + Owned>(
-  charges: [Charge<K>],
-  changed: Charge<K>,
-  weight: Int,
-) {
-  claim with_weight(charges, changed, weight).size <= charges.size
-  claim every charge in with_weight(charges, changed, weight) {
-    (charges.has(charge) and charge != changed)
-      or (charges.has(changed) and charge == Charge { ..changed, weight })
-  }
-}
-
-pub proof fn lowered_at_least<K: Key + Copy + Owned>(
-  charges: [Charge<K>],
-  admitted: Charge<K>,
-  weight: Int,
-  least: Charge<K>,
-) {
-  require weight >= 0, least.weight > 0
-  claim has_at_least(lowered(charges, admitted, weight), least)
-    == (has_at_least(charges, least)
-      and not (admitted == least.as_admitted() and weight < least.weight))
 }
 
 pub proof fn live_ids_rise<K: Key + Copy + Owned>(log: ChargeLog<K>, cutoff: Int) {

@@ -233,8 +233,6 @@ proof fn held_is_known(
       receipt.id < before.next_id or journal.given_out.has(receipt)
     }
   }
-
-  prove every each in journal.given_out { each.charge() != receipt.charge() or each == receipt }
 }
 
 proof fn restoring_makes_whole(snapshot: Snapshot<Text>, stored: Journal, keeper: Keeper<Text>) {
@@ -264,7 +262,6 @@ proof fn restoring_makes_whole(snapshot: Snapshot<Text>, stored: Journal, keeper
     }
   } by {
     prove snapshot.counts_at_least(other, charge) == snapshot.counts_at_least(key, charge)
-    prove lists(admitted, other, charge.as_admitted()) == lists(admitted, key, charge.as_admitted())
     prove lists(stored.refunded, other, charge.as_admitted())
       == lists(stored.refunded, key, charge.as_admitted())
     prove keeper.counts_at_least(other, charge)
@@ -307,13 +304,11 @@ proof fn restored_is_alike(
           == lists(journal.given_out, key, charge.as_admitted())
         prove lists(stored.refunded, key, charge.as_admitted())
           == lists(journal.refunded, key, charge.as_admitted())
-        prove goes_below(stored.lowerings, charge) == goes_below(journal.lowerings, charge)
       } else {
         prove not lists(journal.given_out, key, charge.as_admitted())
         if saved.counts_at_least(key, charge) {
           prove lists(stored.refunded, key, charge.as_admitted())
             == lists(journal.refunded, key, charge.as_admitted())
-          prove goes_below(stored.lowerings, charge) == goes_below(journal.lowerings, charge)
         }
       }
     }
@@ -337,10 +332,6 @@ proof fn same_weights_same_members(this: Keeper<Text>, that: Keeper<Text>) {
 
   claim every key: Text, charge: Charge<Text> {
     if this.charges(key).has(charge) { that.charges(key).has(charge) }
-  } by {
-    prove this.counts_at_least(key, charge)
-    prove every each in that.charges(key) { that.counts_at_least(key, each) }
-    prove every each in this.charges(key) { each.id != charge.id or each == charge }
   }
 }
 

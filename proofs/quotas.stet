@@ -73,10 +73,6 @@ internal proof fn lowering_caps<K: Key + Copy + Owned>(
     after.counts_at_least(key, charge)
       == (before.counts_at_least(key, charge)
         and not (receipt.charge() == charge.as_admitted() and weight < charge.weight))
-  } by {
-    if charge.weight > 0 {
-      charge_log.lowered_at_least(before.charges(key), receipt.charge(), weight, charge)
-    }
   }
 }
 
