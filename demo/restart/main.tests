@@ -61,3 +61,46 @@ test "crashes never let Ann be charged twice in an hour" {
 
   expect stdout.out.utf8_lossy().count("charging ann") <= 1
 }
+
+// Main is too long for that test to try every fault, so the next two try them on its parts.
+test "crashes while paying and saving never let Ann be charged twice" {
+  var stdout = FakeStdout.new()
+  with Console = edit stdout {
+    simulate(except: [:clock_jump], () => sim.with_crashes(() => {
+      pay_and_save() catch _ {}
+    }))
+
+    Disk.restart(Sim.below(9))
+    pay_and_save()
+  }
+
+  expect stdout.out.utf8_lossy().count("charging ann") <= 1
+}
+
+fn pay_and_save() {
+  var keeper = start()
+  _ = pay(edit keeper, "ann", 300)
+  io.save("save", keeper.save())
+  _ = pay(edit keeper, "bo", 450)
+}
+
+test "crashes never let a refund or a settlement be given twice" {
+  var keeper = start(), stdout = FakeStdout.new()
+  is_refund = each(false, true)
+  with Console = edit stdout {
+    expect pay(edit keeper, "cy", 100) == 0
+    simulate(() => sim.with_crashes(() => {
+      give_back(is_refund) catch _ {}
+    }))
+
+    Disk.restart(Sim.below(9))
+    give_back(is_refund)
+  }
+
+  expect stdout.out.utf8_lossy().count("may be spent again") <= 1
+}
+
+fn give_back(is_refund: Bool) {
+  var keeper = start()
+  if is_refund { refund(edit keeper, 0) } else { settle(edit keeper, 0, 40) }
+}
