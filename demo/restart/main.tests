@@ -1,5 +1,6 @@
 import sim
 import system { FakeDisk, FakeLog, FakeStdout }
+import tasks
 
 with Fs, Disk, FileInfo, FileControl = FakeDisk.new(), Log = FakeLog.new()
 
@@ -103,4 +104,17 @@ test "crashes never let a refund or a settlement be given twice" {
 fn give_back(is_refund: Bool) {
   var keeper = start()
   if is_refund { refund(edit keeper, 0) } else { settle(edit keeper, 0, 40) }
+}
+
+// Returns the room that this card has, and that all cards have.
+fn room(keeper: Keeper<Cap>, card: Str) -> (Int, Int) {
+  (keeper.remaining(:card(card), Clock.now()), keeper.remaining(:all_cards, Clock.now()))
+}
+
+test "two runs that start together charge Ann once between them" {
+  var stdout = FakeStdout.new()
+  with Console = edit stdout { expect tasks.map_index(2, _ => main()) == [0, 0] }
+  expect stdout.out.utf8_lossy().count("charging ann") == 1
+  expect io.list_names("paid") == ["0", "1", "2", "3", "4"]
+  expect room(start(), "ann") == (200, 820) and room(start(), "cy") == (420, 820)
 }
