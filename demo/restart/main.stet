@@ -68,6 +68,7 @@ fn settle(edit keeper: Keeper<Cap>, id: Int, dollars: Weight) {
 }
 
 fn main() {
+  _lock = io.lock("./")  // This waits for any other run to end, and is held until this one does.
   var keeper = start()
   _ = pay(edit keeper, "ann", 300)
   io.save("save", keeper.save())  // Do this now and then.
