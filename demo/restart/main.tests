@@ -1,3 +1,4 @@
+import file_details
 import sim
 import system { FakeDisk, FakeLog, FakeStdout }
 import tasks
@@ -117,4 +118,40 @@ test "two runs that start together charge Ann once between them" {
   expect stdout.out.utf8_lossy().count("charging ann") == 1
   expect io.list_names("paid") == ["0", "1", "2", "3", "4"]
   expect room(start(), "ann") == (200, 820) and room(start(), "cy") == (420, 820)
+}
+
+fn expect_a_run_to_stop() {
+  files = copy Fs.files
+  names = io.list_names(".")
+  var stdout = FakeStdout.new()
+  with Console = edit stdout { expect main() == 1 }
+  expect stdout.out.is_empty() and Fs.files == files and io.list_names(".") == names
+}
+
+test "a lost save stops each run until it's put back" {
+  _ = printed_by_a_run()
+  io.remove("paid/0")
+  io.rename("save", "elsewhere")
+  for _ in 0..2 { expect_a_run_to_stop() }
+  io.rename("elsewhere", "save")
+  expect printed_by_a_run().filter(line => line.starts_with("charging"))
+    == ["charging bo $450", "charging cy $100"]
+}
+
+test "a lost save stops the program, whether all of the receipts are left or none" {
+  _ = printed_by_a_run()
+  io.remove("save")
+  are_folders_emptied = each(false, true)
+  if are_folders_emptied {
+    for folder in ["paid", "refunded", "lowered"] {
+      for name in io.list_names("./{folder}") { io.remove("./{folder}/{name}") }
+    }
+  }
+
+  expect_a_run_to_stop()
+}
+
+test "a save that's a link into a missing folder stops the program" {
+  file_details.make_symlink("unmounted/save", "save")
+  expect_a_run_to_stop()
 }
