@@ -155,3 +155,29 @@ test "a save that's a link into a missing folder stops the program" {
   file_details.make_symlink("unmounted/save", "save")
   expect_a_run_to_stop()
 }
+
+type Fate = kept | lost | broken_link
+
+test "whatever else is lost with the save, it's only a first run if nothing is left" {
+  first_output = printed_by_a_run()
+  var is_anything_left = false
+  for name in ["save", "paid", "refunded", "lowered"] {
+    fate = if name == "save" { each(Fate.lost, Fate.broken_link) } else { each(Fate.all) }
+    if fate != :kept { io.remove_tree("./{name}") }
+    if fate == :broken_link { file_details.make_symlink("unmounted/gone", "./{name}") }
+    if fate != :lost { is_anything_left = true }
+  }
+
+  if is_anything_left { expect_a_run_to_stop() } else { expect printed_by_a_run() == first_output }
+}
+
+// The second start finds whatever the first hadn't synced, which the power cut can still take away.
+test "a first start can be cut off anywhere, and the next lose power, and a third still works" {
+  Fs.failing_changes = [each(0..14)]
+  _ = start() catch _ {}
+  Fs.failing_changes = []
+  Disk.power_loss_after = each(0..14)
+  _ = start() catch _ {}
+  Disk.restart(each(0..20))
+  expect room(start(), "ann") == (500, 1200)
+}
