@@ -15,7 +15,7 @@
 9. A restore that fails gives no keeper. A damaged save or receipt is refused, and no bytes crash the program.
 10. Every later release reads the saves and receipts that an earlier one wrote.
 11. Lowering takes the same weight from every key that still holds the admission, and changes no other admission. It never raises a weight, or changes when one expires.
-12. The restart example never charges a card beyond its cap, through overlapping runs or crashes.
+12. The restart example never charges a card beyond its cap, through overlapping runs, crashes or a lost save.
 
 ## Other rules
 - A key that's listed twice in one request is charged once.

@@ -32,12 +32,15 @@ fn stored_lowerings() -> List<Lowering<Cap>> {
   })
 }
 
+fn is_first_run() -> Bool {
+  not ["save", "paid", "refunded", "lowered"].any(name => io.exists("./{name}"))
+}
+
 // If this fails, stop. A new keeper in its place would give everyone a fresh allowance.
 fn start() -> Keeper<Cap> {
-  save = io.read("save") catch io.Error { reason: :missing, .. } {
-    Keeper<Cap>.new(limit_of).save()
-  }
-
+  if is_first_run() { io.save("save", Keeper<Cap>.new(limit_of).save()) }
+  save = io.read("save")
+  io.sync_parent("save")  // The folders are made next, and mustn't outlast it in a power cut.
   Keeper.restore(save, limit_of, receipts_in("paid"), receipts_in("refunded"), stored_lowerings())
 }
 

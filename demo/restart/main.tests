@@ -35,9 +35,11 @@ test "refunding a settled payment after a restart gives back only what was left"
   expect stdout.out.utf8_lossy() == "$40 may be spent again\n"
 }
 
-test "a run that never saved is made up for by its receipts" {
+test "a run that only saved as it started is made up for by its receipts" {
+  _ = start()
+  first_save = io.read("save")
   _ = printed_by_a_run()
-  io.remove("save")
+  io.save("save", first_save)
   expect start().remaining(:all_cards, Clock.now()) == 860
 }
 
