@@ -62,10 +62,12 @@ fn refund(edit keeper: Keeper<Cap>, id: Int) {
   }
 }
 
+fn store_settlement(id: Int, dollars: Weight) { io.save("lowered/{id}", "{dollars}") }
+
 fn settle(edit keeper: Keeper<Cap>, id: Int, dollars: Weight) {
   given_back = keeper.lower(receipt_for(id), dollars)
   if given_back > 0 {
-    io.save("lowered/{id}", "{dollars}")               // Store it first,
+    store_settlement(id, dollars)                      // Store it first,
     Console.print("${given_back} may be spent again")  // and then act on it.
   }
 }

@@ -183,3 +183,22 @@ test "a first start can be cut off anywhere, and the next lose power, and a thir
   Disk.restart(each(0..20))
   expect room(start(), "ann") == (500, 1200)
 }
+
+fn printed_by<E>(work: fn() fails E) -> Text fails E {
+  before = Console.print.calls.size
+  work()
+  Console.print.calls[before..].map(call => call.args.t).join("\n")
+}
+
+test "a restart goes by the lower of two settlements, though the higher was stored last" {
+  var keeper = start()
+  expect pay(edit keeper, "cy", 100) == 0
+  expect keeper.lower(receipt_for(0), 60) == 40
+  expect keeper.lower(receipt_for(0), 40) == 20
+  store_settlement(0, 40)
+  store_settlement(0, 60)
+
+  keeper = start()
+  expect room(keeper, "cy") == (460, 1160)
+  expect printed_by(() => refund(edit keeper, 0)) == "$40 may be spent again"
+}
