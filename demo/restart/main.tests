@@ -202,3 +202,29 @@ test "a restart goes by the lower of two settlements, though the higher was stor
   expect room(keeper, "cy") == (460, 1160)
   expect printed_by(() => refund(edit keeper, 0)) == "$40 may be spent again"
 }
+
+type Gate { keeper: Keeper<Cap> }
+
+fn Gate.lower(edit self, receipt: Receipt<Cap>, dollars: Weight) -> Weight {
+  @keeper.lower(receipt, dollars)
+}
+
+shared port SharedGate = Gate { lower }
+
+type Sale = Int where 0 <= it <= 120
+type Sales = List<Sale> where it.size <= 4
+
+test "however tasks race to settle a hold, it gives back just its weight in all" (sales: Sales) {
+  var keeper = start()
+  expect pay(edit keeper, "cy", 100) == 0
+  hold = receipt_for(0)
+  with SharedGate = Gate { keeper } {
+    given_back = simulate(only: [], () => tasks.map(sales, dollars => {
+      store_settlement(0, dollars)
+      SharedGate.lower(hold, dollars)
+    }))
+
+    var restarted = start()
+    expect given_back.sum() + restarted.lower(hold, 0) == 100
+  }
+}
