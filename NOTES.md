@@ -1,7 +1,7 @@
 # Notes
 
 ## Open questions
-- "Settle for less" doesn't mention restarts. A crash that forgot a lowering would break rule 8, and let the same weight be given back twice. So a save holds lowered weights, and `restore` takes the lowerings since the save as an optional last list. A caller stores each one's final weight itself, so that number has no checksum. Should the package turn a lowering into bytes, as it does a receipt?
+None.
 
 ## Rules that must always hold
 1. No window of time, wherever it starts, holds more unrefunded weight than its limit allows, even if the supplied time runs backwards. Windows go by the times that were charged, and a lowered admission counts at its final weight. Only a restore can leave a key over its capacity, and none of that weight is forgiven.
@@ -16,6 +16,7 @@
 10. Every later release reads the saves and receipts that an earlier one wrote.
 11. Lowering takes the same weight from every key that still holds the admission, and changes no other admission. It never raises a weight, or changes when one expires.
 12. The restart example never charges a card beyond its cap, through overlapping runs, crashes or a lost save.
+13. A payment in that example never gives back more than its own weight in all, through retries and restarts, in whatever order its settlements were stored.
 
 ## Other rules
 - A key that's listed twice in one request is charged once.

@@ -25,10 +25,14 @@ fn receipts_in(folder: Path) -> List<Receipt<Cap>> {
 
 fn receipt_for(id: Int) -> Receipt<Cap> { Receipt<Cap>.from_bytes(io.read("paid/{id}")) }
 
+fn weight_in(stored: [u8]) -> Weight {
+  dollars = stored.to_int() else fail Damaged {}
+  Weight.of(dollars) else fail Damaged {}
+}
+
 fn stored_lowerings() -> List<Lowering<Cap>> {
   ids_in("lowered").map(id => {
-    dollars = io.read("lowered/{id}").to_int() else fail Damaged {}
-    Lowering { receipt: receipt_for(id), final_weight: Weight.of(dollars) else fail Damaged {} }
+    Lowering { receipt: receipt_for(id), final_weight: weight_in(io.read("lowered/{id}")) }
   })
 }
 
@@ -62,7 +66,13 @@ fn refund(edit keeper: Keeper<Cap>, id: Int) {
   }
 }
 
-fn store_settlement(id: Int, dollars: Weight) { io.save("lowered/{id}", "{dollars}") }
+// Keeps the lowest, in whatever order they come. Updates of one file take turns.
+fn store_settlement(id: Int, dollars: Weight) {
+  io.update("lowered/{id}", before => {
+    lowest = if before is some(stored) { min(weight_in(stored), dollars) } else { dollars }
+    "{lowest}".into_bytes()
+  })
+}
 
 fn settle(edit keeper: Keeper<Cap>, id: Int, dollars: Weight) {
   given_back = keeper.lower(receipt_for(id), dollars)

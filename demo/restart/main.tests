@@ -51,6 +51,7 @@ test "a damaged save stops the program" {
 test "a final weight that can't be read stops the program" {
   _ = printed_by_a_run()
   io.save("lowered/2", each("", "-40"))
+  expect store_settlement(2, 60) fails quotas.Damaged {}
   expect start() fails quotas.Damaged {}
 }
 
