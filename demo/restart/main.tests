@@ -229,3 +229,43 @@ test "however tasks race to settle a hold, it gives back just its weight in all"
     expect given_back.sum() + restarted.lower(hold, 0) == 100
   }
 }
+
+test "a refund that can't be stored frees nothing, and a retry does it all" {
+  var keeper = start()
+  expect pay(edit keeper, "ann", 500) == 0
+  io.rename("refunded", "elsewhere")
+  expect refund(edit keeper, 0) fails io.Error { .. }
+  expect room(keeper, "ann") == (0, 700)
+  expect pay(edit keeper, "ann", 460) is none
+
+  io.rename("elsewhere", "refunded")
+  expect printed_by(() => refund(edit keeper, 0)) == "$500 may be spent again"
+  expect printed_by(() => { _ = pay(edit keeper, "ann", 460) }) == "charging ann $460"
+  expect room(keeper, "ann") == (40, 740) and room(start(), "ann") == (40, 740)
+}
+
+test "a settlement that can't be stored frees nothing, and a retry does it all" {
+  var keeper = start()
+  expect pay(edit keeper, "ann", 500) == 0
+  io.rename("lowered", "elsewhere")
+  expect settle(edit keeper, 0, 40) fails io.Error { .. }
+  expect room(keeper, "ann") == (0, 700)
+
+  io.rename("elsewhere", "lowered")
+  expect printed_by(() => settle(edit keeper, 0, 40)) == "$460 may be spent again"
+  expect room(keeper, "ann") == (460, 1160) and room(start(), "ann") == (460, 1160)
+}
+
+test "a payment that can't be stored uses no room, and a retry is charged once" {
+  var keeper = start()
+  io.rename("paid", "elsewhere")
+  expect pay(edit keeper, "ann", 300) fails io.Error { .. }
+  expect Console.print never called
+  expect room(keeper, "ann") == (500, 1200)
+
+  io.rename("elsewhere", "paid")
+  expect printed_by(() => { _ = pay(edit keeper, "ann", 300) }) == "charging ann $300"
+  expect room(keeper, "ann") == (200, 900) and room(start(), "ann") == (200, 900)
+  io.save("save", keeper.save())
+  expect room(start(), "ann") == (200, 900)
+}
