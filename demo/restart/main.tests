@@ -269,3 +269,61 @@ test "a payment that can't be stored uses no room, and a retry is charged once" 
   io.save("save", keeper.save())
   expect room(start(), "ann") == (200, 900)
 }
+
+// What each step prints once Cy has paid $100, and how much he has then spent.
+table Step   | output: Str               | spent: Int {
+  payment    | "charging cy $50"         | 150
+  refund     | "$100 may be spent again" | 0
+  settlement | "$60 may be spent again"  | 40
+  save       | ""                        | 100
+}
+
+fn Step.run(self, edit keeper: Keeper<Cap>) {
+  match self {
+    :payment => _ = pay(edit keeper, "cy", 50)
+    :refund => refund(edit keeper, 0)
+    :settlement => settle(edit keeper, 0, 40)
+    :save => io.save("save", keeper.save())
+  }
+}
+
+// Fails each of the step's file operations in turn, and returns whether the step failed.
+fn Step.fails_on_a_bad_disk(self, edit keeper: Keeper<Cap>) -> Bool {
+  operation = each(0..=60)
+  Fs.failing_calls = [operation]
+  var has_failed = false
+  @run(edit keeper) catch _ { has_failed = true }
+  if operation == 60 { expect not Fs.failing_calls.is_empty() }  // So none was left out.
+  Fs.failing_calls = []
+  has_failed
+}
+
+fn room_after(spent: Int) -> (Int, Int) { (500 - spent, 1200 - spent) }
+
+test "wherever a step fails, the room stays as it was, and a retry does the whole job" {
+  var keeper = start()
+  expect pay(edit keeper, "cy", 100) == 0
+  step = each(Step.all)
+  output = printed_by(() => {
+    if step.fails_on_a_bad_disk(edit keeper) {
+      expect room(keeper, "cy") == room_after(100)
+      step.run(edit keeper)
+    }
+  })
+
+  expect output == step.output and room(keeper, "cy") == room_after(step.spent)
+
+  // A failed payment's receipt may have landed, and then it counts beside the retry's.
+  Disk.restart(each(0..4))
+  landed = if ids_in("paid").size == 3 { 50 } else { 0 }
+  expect room(start(), "cy") == room_after(step.spent + landed)
+}
+
+test "a power cut can't undo a failed write once a restart has gone by it" {
+  var keeper = start()
+  expect pay(edit keeper, "cy", 100) == 0
+  _ = each(Step.all).fails_on_a_bad_disk(edit keeper)
+  offered = room(start(), "cy")
+  Disk.restart(0)
+  expect room(start(), "cy") == offered
+}
