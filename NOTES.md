@@ -15,7 +15,7 @@ None.
 9. A restore that fails gives no keeper. A damaged save or receipt is refused, and no bytes crash the program.
 10. Every later release reads the saves and receipts that an earlier one wrote.
 11. Lowering takes the same weight from every key that still holds the admission, and changes no other admission. It never raises a weight, or changes when one expires.
-12. The restart example never charges a card beyond its cap, through overlapping runs, crashes or a lost save.
+12. The restart example never charges a card beyond its cap, through overlapping runs, failed writes, crashes or a lost save.
 13. A payment in that example never gives back more than its own weight in all, through retries and restarts, in whatever order its settlements were stored.
 
 ## Other rules
@@ -33,3 +33,5 @@ None.
 - A restore that has both a damaged save and receipts that conflict fails for the damage.
 - Bytes with a good checksum are still damaged if no keeper could have written them, as when their admissions are out of order or their keys can't be read as the keeper's type. That includes a count of more than 2^62 admissions, which would take 146 years at one a nanosecond, and could leave a keeper with no numbers to give out.
 - A restored keeper stores no idle keys.
+- In the restart example, a payment that can't be stored still uses up its number and moves the keeper's clock.
+- That example stores a refund or a settlement even if it then gives nothing back, and prints nothing for it.

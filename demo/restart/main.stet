@@ -16,6 +16,7 @@ table limit_of(cap: Cap) -> Limit {
 
 fn ids_in(folder: Path) -> List<Int> {
   io.make_folders(folder)
+  io.sync(folder)  // If a write landed but never finished, a power cut mustn't undo it now.
   io.list_names(folder).filter_map(name => name.to_int())  // A crash can leave other files.
 }
 
@@ -52,18 +53,19 @@ fn start() -> Keeper<Cap> {
 fn pay(edit keeper: Keeper<Cap>, card: Str, dollars: Weight) -> Int? {
   :admitted(receipt) =
     keeper.admit([:card(card), :all_cards], dollars, Clock.now()) else return none
-  io.save("paid/{receipt.id}", receipt.to_bytes())  // Store it first,
-  Console.print("charging {card} ${dollars}")       // and then act on it.
+  io.save("paid/{receipt.id}", receipt.to_bytes()) catch error {
+    _ = keeper.refund(receipt)  // The card won't be charged, so it gets its room back.
+    fail error
+  }
+
+  Console.print("charging {card} ${dollars}")  // Only act on it once it's stored.
   receipt.id
 }
 
 fn refund(edit keeper: Keeper<Cap>, id: Int) {
   receipt = receipt_for(id)
-  given_back = keeper.lower(receipt, 0)  // This is a refund that also says how much was left.
-  if given_back > 0 {
-    io.save("refunded/{id}", receipt.to_bytes())       // Store it first,
-    Console.print("${given_back} may be spent again")  // and then act on it.
-  }
+  io.save("refunded/{id}", receipt.to_bytes())  // Store it first,
+  free_room(edit keeper, receipt, 0)            // and then act on it.
 }
 
 // Keeps the lowest, in whatever order they come. Updates of one file take turns.
@@ -75,11 +77,15 @@ fn store_settlement(id: Int, dollars: Weight) {
 }
 
 fn settle(edit keeper: Keeper<Cap>, id: Int, dollars: Weight) {
-  given_back = keeper.lower(receipt_for(id), dollars)
-  if given_back > 0 {
-    store_settlement(id, dollars)                      // Store it first,
-    Console.print("${given_back} may be spent again")  // and then act on it.
-  }
+  receipt = receipt_for(id)
+  store_settlement(id, dollars)             // Store it first,
+  free_room(edit keeper, receipt, dollars)  // and then act on it.
+}
+
+// Lowering to 0 is a refund that also says how much was left.
+fn free_room(edit keeper: Keeper<Cap>, receipt: Receipt<Cap>, final_weight: Weight) {
+  given_back = keeper.lower(receipt, final_weight)
+  if given_back > 0 { Console.print("${given_back} may be spent again") }
 }
 
 fn main() {
