@@ -1,3 +1,5 @@
 #!/bin/sh
-# Runs the wide request as JavaScript, where comparing shared lists costs more than it does natively.
-exec stet run --js test/wide_request.stet
+# Runs the tests of speed as JavaScript too, where some things cost far more than they do natively.
+set -e
+stet run --js test/wide_request.stet
+stet test --js tests/scale.tests

@@ -1,5 +1,5 @@
 // Each of these takes well under a second. If a call's cost grew with all that's stored, it would
-// take minutes, and run out of time.
+// take minutes, and run out of time. test/javascript.sh runs them as JavaScript too.
 
 import quotas { Keeper, Limit, Receipt, Weight }
 import random
