@@ -18,6 +18,12 @@ pub data Charge<K: Key + Copy + Owned> {
   keys: Frozen<List<K>>?,
 }
 
+// Compares two charges without their keys. JavaScript would go through the whole list, even if the
+// two share it.
+pub fn Charge.looks_like(self, other: Charge<K>) -> Bool {
+  @id == other.id and @at == other.at and @weight == other.weight
+}
+
 // `sums` has the charges' weights, in the same order. A refunded charge keeps its place, with a
 // weight of 0, so that the later ones needn't move.
 pub type ChargeLog<K: Key + Copy + Owned> {
@@ -74,16 +80,17 @@ pub fn ChargeLog.counting(self, cutoff: Int) -> List<Charge<K>> {
   @charges.filter(charge => charge.weight > 0 and charge.at > cutoff)
 }
 
-// Lowers a charge to `weight`, if it still counts, and a weight of 0 refunds it. The whole charge
-// has to match, so one that's been lowered already isn't found.
+// Lowers a charge to `weight`, if it still counts, and a weight of 0 refunds it. Its weight has to
+// match, so one that's been lowered already isn't found.
 pub fn ChargeLog.lower(edit self, charge: Charge<K>, weight: Int, cutoff: Int) {
-  proved require 0 <= weight < charge.weight
+  proved require 0 <= weight < charge.weight and has_no_lookalike(live(@charges, cutoff), charge)
   claim live(@charges, cutoff) == with_weight(live(old @charges, cutoff), charge, weight)
   claim adds_nothing(old @charges, @charges) and @charges.size == old @charges.size
 
   if charge.at <= cutoff { return }
   index = @charges.partition_point(other => other.id < charge.id)
-  if @charges.get(index) != charge { return }
+  found = @charges.get(index) else return
+  if not found.looks_like(charge) { return }
 
   proof clearing_removes_one(@charges, index, cutoff)
   @charges[index].weight = weight
@@ -221,6 +228,13 @@ pub spec fn lowered<K: Key + Copy + Owned>(
       charge
     }
   })
+}
+
+pub spec fn has_no_lookalike<K: Key + Copy + Owned>(
+  charges: [Charge<K>],
+  sought: Charge<K>,
+) -> Bool {
+  every charge in charges { charge == sought or not charge.looks_like(sought) }
 }
 
 // Whether the log stays in order if it's given this charge.

@@ -2,7 +2,8 @@
 // charge_log.stet, and each key has its own.
 
 import ./charge_log {
-  Charge, ChargeLog, adds_nothing, can_follow, live, only_live_hold_keys, with_weight,
+  Charge, ChargeLog, adds_nothing, can_follow, has_no_lookalike, live, only_live_hold_keys,
+  with_weight,
 }
 
 pub type KeyLogs<K: Key + Copy + Owned> {
@@ -70,7 +71,7 @@ pub fn KeyLogs.share(self, keys: [K]) -> Frozen<List<K>> {
 pub fn KeyLogs.lower(edit self, key: K, charge: Charge<K>, weight: Int, cutoff: Int) {
   spec before = stored(old @by_key, key)
 
-  proved require 0 <= weight < charge.weight
+  proved require 0 <= weight < charge.weight and has_no_lookalike(live(before, cutoff), charge)
   claim live(stored(@by_key, key), cutoff) == with_weight(live(before, cutoff), charge, weight)
   claim adds_nothing(before, stored(@by_key, key)) and stored(@by_key, key).size <= before.size
   claim every other: K {

@@ -267,7 +267,7 @@ pub fn Keeper.lower(edit self, receipt: Receipt<K>, final_weight: Weight) -> Wei
 }
 
 // Returns the receipt's charge, if it still counts against any key. This compares the lists of keys
-// once. The result shares its list with the logs, so comparing it with theirs takes constant time.
+// once, so that no log has to.
 fn Keeper.find_charge(self, receipt: Receipt<K>) -> Charge<K>? {
   claim (result is not none) == any key in receipt.keys { @holds(key, receipt) }
   claim if result is some(charge) {
