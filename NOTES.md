@@ -1,7 +1,7 @@
 # Notes
 
 ## Open questions
-None.
+- Does the restart example need to run as JavaScript? Stet has no lock between processes there, so the example doesn't build with `--js`, where it couldn't keep rule 12. The package itself does.
 
 ## Rules that must always hold
 1. No window of time, wherever it starts, holds more unrefunded weight than its limit allows, even if the supplied time runs backwards. Windows go by the times that were charged, and a lowered admission counts at its final weight. Only a restore can leave a key over its capacity, and none of that weight is forgiven.
