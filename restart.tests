@@ -96,6 +96,19 @@ test "a save is damaged unless each admission has one weight that a lowering cou
   expect restore_lowered([1, 1]) fails Damaged {}
 }
 
+test "a saved admission with no weight or no keys is ignored" {
+  receipt =
+    each(Receipt { ..receipt_numbered(0), weight: 0 }, Receipt { ..receipt_numbered(0), keys: [] })
+  snapshot = Snapshot {
+    clock: second(0),
+    next_id: 1,
+    admissions: [receipt],
+    weights: [receipt.weight],
+  }
+
+  expect Keeper<Int>.restore(snapshot.to_bytes(), limit_of, [], []).key_count() == 0
+}
+
 test "a save can't leave a keeper without numbers" {
   expect restore_forged(0, each(-1, number_limit + 1, Int.max_value()), []) fails Damaged {}
   expect restore_forged(0, number_limit, []).admit([1], 1, second(0)) is :admitted(_)

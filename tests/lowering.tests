@@ -70,6 +70,15 @@ test "another keeper's receipt lowers nothing, even if it has the weight that's 
   expect room(keeper, at(12, 0)) == [300, 1000]
 }
 
+test "the order of its keys is part of a receipt" {
+  var keeper = new_keeper(), other = new_keeper()
+  own = pay(edit keeper, "ann", 100, at(12, 0))
+  foreign = spend(edit other, [:all, :card("ann")], 100, at(12, 0))
+  expect keeper.lower(foreign, 40) == 0 and not keeper.refund(foreign)
+  expect room(keeper, at(12, 0)) == [400, 1100]
+  expect keeper.refund(own)
+}
+
 test "an admission with no weight or no keys has nothing to give back" {
   var keeper = new_keeper()
   expect keeper.lower(pay(edit keeper, "ann", 0, at(12, 0)), 0) == 0

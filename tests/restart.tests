@@ -80,6 +80,33 @@ test "a restored admission counts against all of its keys, by their new windows"
   expect not shorter.refund(second)
 }
 
+test "a card can be blocked and then unblocked, and lowered meanwhile" {
+  var keeper = new_keeper()
+  now = at(12, 0)
+  hold = pay(edit keeper, "ann", 300, now)
+
+  keeper = restart(keeper, Caps { card: Limit { capacity: 0, window: 1h } })
+  expect keeper.admit(keys_of("ann"), 1, now) == :never_fits
+  expect keeper.lower(hold, 100) == 200
+
+  keeper = restart(keeper)
+  expect keys_of("ann").map(key => keeper.remaining(key, now)) == [400, 1100]
+}
+
+test "a window that's shortened and then put back counts all that was paid in it" {
+  var keeper = new_keeper()
+  _ = pay(edit keeper, "ann", 300, at(12, 0))
+
+  keeper = restart(keeper, Caps { card: Limit { capacity: 500, window: 10m } })
+  now = at(12, 30)
+  _ = pay(edit keeper, "ann", 400, now)
+
+  keeper = restart(keeper)
+  expect keys_of("ann").map(key => keeper.remaining(key, now)) == [0, 500]
+  expect keeper.admit(keys_of("ann"), 100, now) == :retry_at(at(13, 0))
+  expect keeper.admit(keys_of("ann"), 101, now) == :retry_at(at(13, 30))
+}
+
 test "a save holds no limits, and nothing that has expired or been refunded" {
   var busy = new_keeper()
   var quiet = Keeper<Cap>.new(limit_of(_, Caps { card: Limit { capacity: 7, window: 1m } }))
@@ -149,6 +176,17 @@ test "the receipts and refunds since a save make up for a crash" {
   expect not keeper.refund(receipts[0])
   expect keeper.admit(keys_of("ann"), 1, now) == :retry_at(at(13, 10))
   expect pay(edit keeper, "cy", 50, now).id == 5
+}
+
+test "a restore forgets a sweep since the save" {
+  var keeper = new_keeper()
+  ann = pay(edit keeper, "ann", 300, at(12, 0))
+  save = keeper.save()
+  keeper.sweep(at(36, 0))
+  expect not keeper.refund(ann)
+
+  keeper = restore(save, [], [])
+  expect keeper.clock == at(12, 0) and keeper.refund(ann)
 }
 
 test "a later receipt is charged even if it doesn't fit" {

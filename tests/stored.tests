@@ -112,6 +112,12 @@ test "a save that the first release with lowering wrote can still be read" {
   expect keeper.lower(ann_and_bo().1, 0) == 120
 }
 
+test "a save with a lowered admission is written as that release wrote it" {
+  var (keeper, bo) = ann_and_bo()
+  _ = keeper.lower(bo, 120)
+  expect codec.hex(keeper.save()) == first_lowered_save
+}
+
 // This type's field is private and it has no line for Bytes, so it can't be written.
 type Handle { number: Int }
 

@@ -204,6 +204,41 @@ test "a restart goes by the lower of two settlements, though the higher was stor
   expect printed_by(() => refund(edit keeper, 0)) == "$40 may be spent again"
 }
 
+test "settling for more than the hold gives nothing back, and it can still be settled for less" {
+  var keeper = start()
+  expect pay(edit keeper, "bo", 100) == 0
+  expect printed_by(() => settle(edit keeper, 0, 150)) == ""
+
+  keeper = start()
+  expect room(keeper, "bo") == (400, 1100)
+  expect printed_by(() => settle(edit keeper, 0, 70)) == "$30 may be spent again"
+  expect room(start(), "bo") == (430, 1130)
+}
+
+test "settling a refunded payment gives nothing back, and a number that nobody has is refused" {
+  var keeper = start()
+  expect pay(edit keeper, "cy", 100) == 0
+  refund(edit keeper, 0)
+  expect printed_by(() => settle(edit keeper, 0, 40)) == ""
+
+  files = copy Fs.files
+  expect refund(edit keeper, 7) fails io.Error { .. }
+  expect settle(edit keeper, 7, 40) fails io.Error { .. }
+  expect Fs.files == files
+  expect room(start(), "cy") == (500, 1200)
+}
+
+test "a settled payment's receipt can only be deleted along with its settlement" {
+  for _ in 0..2 { _ = printed_by_a_run() }
+  io.remove("paid/2")
+  expect_a_run_to_stop()
+
+  io.remove("lowered/2")
+  expect printed_by_a_run().filter(line => line.starts_with("charging"))
+    == ["charging bo $450", "charging cy $100"]
+  expect room(start(), "cy") == (380, 780)
+}
+
 type Gate { keeper: Keeper<Cap> }
 
 fn Gate.lower(edit self, receipt: Receipt<Cap>, dollars: Weight) -> Weight {
