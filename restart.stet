@@ -22,13 +22,19 @@ Conflict is Shown {
 // A call of `lower` that gave some weight back, for a restore to make again.
 pub data Lowering<K: Key + Copy + Owned> { receipt: Receipt<K>, final_weight: Weight }
 
+// An admission and what it counts for now, which is less than its receipt says if it was lowered.
+internal data Admission<K: Key + Copy + Owned> { receipt: Receipt<K>, weight: Weight }
+
+fn Admission.in_full(take receipt: Receipt<K>) -> Admission<K> {
+  Admission { weight: receipt.weight, receipt }
+}
+
 // What a save holds. Each admission is there once, with all of its keys, in the order of their
 // numbers.
 internal data Snapshot<K: Key + Copy + Owned> {
   clock: Moment,
   next_id: Int,
-  admissions: List<Receipt<K>>,
-  weights: List<Weight>,  // What each admission counts for now.
+  admissions: List<Admission<K>>,
 }
 
 // No keeper lives to give out this many numbers. Bytes that say one did are refused, since a keeper
@@ -39,7 +45,7 @@ const number_limit = 1 << 62
 pub fn Receipt.to_bytes<K: Key + Copy + Owned + Bytes<Anywhere>>(self) -> List<u8> {
   claim envelope.is_intact(:receipt, result)
 
-  envelope.wrap(:receipt, bytes.encode(pack([self])))
+  envelope.wrap(:receipt, bytes.encode(pack([Admission.in_full(self)])))
 }
 
 // Reads what `to_bytes` wrote. It notices accidents and not forgeries, so never read a receipt that
@@ -52,10 +58,10 @@ pub fn Receipt.from_bytes<K: Key + Copy + Owned + Bytes<Anywhere>>(stored: [u8])
 
   contents = envelope.unwrap(:receipt, stored) else fail Damaged {}
   packed = bytes.try_decode<PackedReceipts>(contents) else fail Damaged {}
-  receipts = unpack<K>(packed) else fail Damaged {}
-  [receipt] = receipts else fail Damaged {}
-  if not (0 <= receipt.id < number_limit) { fail Damaged {} }
-  receipt
+  admissions = unpack<K>(packed, none) else fail Damaged {}
+  [admission] = admissions else fail Damaged {}
+  if not (0 <= admission.receipt.id < number_limit) { fail Damaged {} }
+  admission.receipt
 }
 
 // Returns bytes for `Keeper.restore`. They hold the clock, the next receipt number and each
@@ -143,24 +149,22 @@ fn Keeper.snapshot(self) -> Snapshot<K> {
   charges.dedup_by(charge => charge.id)
   prove every charge in all { charges.has(charge) }
   prove every charge in charges { @has_charge(charge) }
-  admissions = charges.map(charge => receipt_of(charge))
-  weights = charges.map(
-    charge => Weight.of(charge.weight) else panic("a charge that counts has some weight")
-  )
+  admissions = charges.map(charge => admission_of(charge))
   prove every i in 0..charges.size {
-    admissions[i].charge_of(weights[i]) == charges[i] and admissions[i].id == charges[i].id
+    admissions[i].charge() == charges[i] and admissions[i].receipt.id == charges[i].id
   }
 
-  Snapshot { clock: @clock, next_id: @next_id, admissions, weights }
+  Snapshot { clock: @clock, next_id: @next_id, admissions }
 }
 
-fn receipt_of<K: Key + Copy + Owned>(charge: Charge<K>) -> Receipt<K> {
-  claim result.charge() == charge.as_admitted()
+fn admission_of<K: Key + Copy + Owned>(charge: Charge<K>) -> Admission<K> {
+  claim result.charge() == charge
 
   keys = charge.keys else panic("a charge that counts has its keys")
-  weight = Weight.of(charge.admitted_weight) else panic("a charge's weight came from a Weight")
+  admitted = Weight.of(charge.admitted_weight) else panic("a charge's weight came from a Weight")
+  weight = Weight.of(charge.weight) else panic("a charge that counts has some weight")
   at = Moment.checked_from_micros(charge.at) else panic("a charge's time came from a Moment")
-  Receipt { id: charge.id, keys: keys.value, weight, at }
+  Admission { receipt: Receipt { id: charge.id, keys: keys.value, weight: admitted, at }, weight }
 }
 
 fn Keeper.from_snapshot(snapshot: Snapshot<K>, take limit_of: fn(K) -> Limit) -> Keeper<K>
@@ -173,31 +177,20 @@ fn Keeper.from_snapshot(snapshot: Snapshot<K>, take limit_of: fn(K) -> Limit) ->
       and result.is_charged_for(snapshot)
   }
 
-  is_in_range = 0 <= snapshot.next_id <= number_limit
-    and snapshot.admissions.all(
-      receipt => receipt.id < snapshot.next_id and receipt.at <= snapshot.clock
-    )
-    and snapshot.has_fitting_weights()
+  is_in_range = 0 <= snapshot.next_id <= number_limit and snapshot.admissions.all(admission => {
+    Admission { receipt, weight } = admission
+    receipt.id < snapshot.next_id
+      and receipt.at <= snapshot.clock
+      and (weight == receipt.weight or 0 < weight < receipt.weight)
+  })
+
   if not is_in_range { fail Damaged {} }
 
   var keeper = Keeper.new(limit_of)
-  keeper.replay(snapshot.admissions, snapshot.weights) catch _ { fail Damaged {} }
+  keeper.replay(snapshot.admissions) catch _ { fail Damaged {} }
   keeper.next_id = snapshot.next_id
   keeper.sweep(snapshot.clock)
   keeper
-}
-
-// Whether each admission has a weight, which is its receipt's or one that a lowering could leave.
-fn Snapshot.has_fitting_weights(self) -> Bool {
-  claim result == are_weights_of(@weights, @admissions)
-
-  if @weights.size != @admissions.size { return false }
-  for index, receipt in @admissions {
-    weight = @weights[index]
-    if weight != receipt.weight and not (0 < weight < receipt.weight) { return false }
-  }
-
-  true
 }
 
 // Charges the admissions that came after this keeper's latest. It may fail partway, so it's only
@@ -217,16 +210,11 @@ fn Keeper.catch_up(edit self, take receipts: List<Receipt<K>>) fails Conflict {
 
   later = numbered_from(@next_id, receipts)
   proof order_shows_conflicts(old receipts, later, @next_id, @clock)
-  weights = full_weights(later)
-  prove every key: K, charge: Charge<K> {
-    lists_at(later, weights, key, charge) == lists(later, key, charge)
-  }
-
   prove every key: K, charge: Charge<K> {
     lists(later, key, charge) == (charge.id >= @next_id and lists(old receipts, key, charge))
   }
 
-  @replay(later, weights)
+  @replay(all_in_full(later))
 }
 
 fn Keeper.refund_all(edit self, refunded: [Receipt<K>]) {
@@ -287,13 +275,22 @@ fn numbered_from<K: Key + Copy + Owned>(
   receipts
 }
 
-fn full_weights<K: Key + Copy + Owned>(receipts: [Receipt<K>]) -> List<Weight> {
-  receipts.map(receipt => receipt.weight)
+// This is a loop, since `map` would copy each receipt's keys.
+fn all_in_full<K: Key + Copy + Owned>(take receipts: List<Receipt<K>>) -> List<Admission<K>> {
+  claim receipts_in(result) == old receipts
+  claim every admission in result { admission.weight == admission.receipt.weight }
+
+  var admissions = List<Admission<K>>()
+  admissions.reserve(receipts.size)
+  for receipt in take receipts { admissions.push(Admission.in_full(receipt)) }
+  admissions
 }
 
-// Charges each admission in turn for its weight, and fails at the first one that's out of order.
-fn Keeper.replay(edit self, receipts: [Receipt<K>], weights: [Weight]) fails Conflict {
-  proved require are_weights_of(weights, receipts)
+// Charges each admission in turn, and fails at the first one that's out of order.
+fn Keeper.replay(edit self, admissions: [Admission<K>]) fails Conflict {
+  spec receipts = receipts_in(admissions)
+
+  proved require every admission in admissions { admission.weight <= admission.receipt.weight }
   claim succeeds == are_in_order(receipts, old @next_id, old @clock)
   claim if succeeds {
     identical(@limit_of, old @limit_of)
@@ -301,11 +298,11 @@ fn Keeper.replay(edit self, receipts: [Receipt<K>], weights: [Weight]) fails Con
       and every key: K, charge: Charge<K> {
         @charges(key).has(charge)
           == (@is_in_window(key, charge)
-            and ((old self).charges(key).has(charge) or lists_at(receipts, weights, key, charge)))
+            and ((old self).charges(key).has(charge) or includes(admissions, key, charge)))
       }
   }
 
-  for done, receipt in receipts {
+  for done, admission in admissions {
     invariant identical(@limit_of, old @limit_of)
     invariant @next_id == if done == 0 { old @next_id } else { receipts[done - 1].id + 1 }
     invariant @clock == if done == 0 { old @clock } else { receipts[done - 1].at }
@@ -315,31 +312,36 @@ fn Keeper.replay(edit self, receipts: [Receipt<K>], weights: [Weight]) fails Con
     invariant every key: K, charge: Charge<K> {
       @charges(key).has(charge)
         == (@is_in_window(key, charge)
-          and ((old self).charges(key).has(charge)
-            or lists_at(receipts[..done], weights, key, charge)))
+          and ((old self).charges(key).has(charge) or includes(admissions[..done], key, charge)))
     }
 
+    Admission { receipt, weight } = admission
     if receipt.id < @next_id or receipt.at < @clock { fail Conflict { id: receipt.id } }
-    @record(receipt, weights[done])
+    @record(receipt, weight)
   }
 }
 
 // The claims are written in these terms.
+
+internal spec fn Admission.charge(self) -> Charge<K> { @receipt.charge_of(@weight) }
+
+internal spec fn receipts_in<K: Key + Copy + Owned>(admissions: [Admission<K>]) -> [Receipt<K>] {
+  admissions.map(admission => admission.receipt)
+}
 
 // Whether this has the keeper's clock and next number, and just the admissions that count against
 // some key, once each and at the weights that they count for.
 internal spec fn Snapshot.is_of(self, keeper: Keeper<K>) -> Bool {
   @clock == keeper.clock
     and @next_id == keeper.next_id
-    and @weights.size == @admissions.size
     and every key: K {
       every charge in keeper.charges(key) {
-        any i in 0..@admissions.size { @admissions[i].charge_of(@weights[i]) == charge }
+        any admission in @admissions { admission.charge() == charge }
       }
     }
-    and every i in 0..@admissions.size { keeper.has_charge(@admissions[i].charge_of(@weights[i])) }
+    and every admission in @admissions { keeper.has_charge(admission.charge()) }
     and every j in 0..@admissions.size {
-      every i in 0..j { @admissions[i].id < @admissions[j].id }
+      every i in 0..j { @admissions[i].receipt.id < @admissions[j].receipt.id }
     }
 }
 
@@ -349,15 +351,13 @@ internal spec fn Keeper.has_charge(self, charge: Charge<K>) -> Bool {
 
 internal spec fn Snapshot.is_valid(self) -> Bool {
   0 <= @next_id <= number_limit
-    and are_in_order(@admissions, 0, first_moment)
-    and every receipt in @admissions { receipt.id < @next_id and receipt.at <= @clock }
-    and are_weights_of(@weights, @admissions)
-}
-
-spec fn are_weights_of<K: Key + Copy + Owned>(weights: [Weight], receipts: [Receipt<K>]) -> Bool {
-  weights.size == receipts.size and every i in 0..receipts.size {
-    weights[i] == receipts[i].weight or 0 < weights[i] < receipts[i].weight
-  }
+    and are_in_order(receipts_in(@admissions), 0, first_moment)
+    and every admission in @admissions {
+      admission.receipt.id < @next_id
+        and admission.receipt.at <= @clock
+        and admission.weight <= admission.receipt.weight
+        and (admission.weight > 0 or admission.receipt.weight == 0)
+    }
 }
 
 // Whether the receipts' numbers rise and their times never fall, starting from these.
@@ -451,7 +451,7 @@ internal spec fn Keeper.counts_at_least(self, key: K, charge: Charge<K>) -> Bool
 
 internal spec fn Snapshot.counts_at_least(self, key: K, charge: Charge<K>) -> Bool {
   any each: Charge<K> {
-    lists_at(@admissions, @weights, key, each) and each.is_at_least(charge)
+    includes(@admissions, key, each) and each.is_at_least(charge)
   }
 }
 
@@ -480,8 +480,7 @@ spec fn is_selection<K: Key + Copy + Owned>(
 internal spec fn Keeper.is_charged_for(self, snapshot: Snapshot<K>) -> Bool {
   every key: K, charge: Charge<K> {
     @charges(key).has(charge)
-      == (@is_in_window(key, charge)
-        and lists_at(snapshot.admissions, snapshot.weights, key, charge))
+      == (@is_in_window(key, charge) and includes(snapshot.admissions, key, charge))
   }
 }
 
@@ -498,14 +497,13 @@ internal spec fn lists<K: Key + Copy + Owned>(
   any receipt in receipts { receipt.charge() == charge and receipt.keys.has(key) }
 }
 
-// The same, where each admission counts for the weight that has its index.
-internal spec fn lists_at<K: Key + Copy + Owned>(
-  receipts: [Receipt<K>],
-  weights: [Weight],
+// Whether one of the admissions makes this charge to this key.
+internal spec fn includes<K: Key + Copy + Owned>(
+  admissions: [Admission<K>],
   key: K,
   charge: Charge<K>,
 ) -> Bool {
-  any i in 0..receipts.size {
-    i < weights.size and receipts[i].charge_of(weights[i]) == charge and receipts[i].keys.has(key)
+  any admission in admissions {
+    admission.charge() == charge and admission.receipt.keys.has(key)
   }
 }

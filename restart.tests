@@ -4,6 +4,10 @@ fn receipt_numbered(id: Int) -> Receipt<Int> {
   Receipt { id, keys: [1], weight: 1, at: Moment.epoch() }
 }
 
+fn packed_copies(count: Size) -> PackedReceipts {
+  pack(List.filled(count, Admission.in_full(receipt_numbered(0))))
+}
+
 test "a receipt with a number that no keeper could reach is damaged" {
   stored = receipt_numbered(each(Int.min_value(), -1, number_limit, Int.max_value())).to_bytes()
   expect Receipt<Int>.from_bytes(stored) fails Damaged {}
@@ -21,7 +25,7 @@ data LooseReceipts is Bytes { entries: List<LooseEntry>, keys: List<u8> }
 test "a receipt is read just if its weight and time are in range" {
   weight = each(-1, 0, Int.max_value())
   at = each(Int.min_value(), -(1 << 59) - 1, -(1 << 59), 1 << 59, (1 << 59) + 1, Int.max_value())
-  keys = pack([receipt_numbered(0)]).keys
+  keys = packed_copies(1).keys
   stored = envelope.wrap(:receipt, bytes.encode(LooseReceipts {
     entries: [LooseEntry { id: 0, weight, at }],
     keys,
@@ -38,8 +42,8 @@ test "a stored receipt has just one entry, and one list of keys" {
   entry_count = each(0..3)
   list_count = each(0..3)
   packed = PackedReceipts {
-    entries: pack(List.filled(entry_count, receipt_numbered(0))).entries,
-    keys: pack(List.filled(list_count, receipt_numbered(0))).keys,
+    entries: packed_copies(entry_count).entries,
+    keys: packed_copies(list_count).keys,
   }
 
   stored = envelope.wrap(:receipt, bytes.encode(packed))
@@ -59,11 +63,9 @@ fn restore_forged(clock: Int, next_id: Int, admissions: [(Int, Int)]) -> Keeper<
   snapshot = Snapshot {
     clock: second(clock),
     next_id,
-    admissions: admissions.map(((id, time)) => Receipt {
-      ..receipt_numbered(id),
-      at: second(time),
+    admissions: admissions.map(((id, time)) => {
+      Admission.in_full(Receipt { ..receipt_numbered(id), at: second(time) })
     }),
-    weights: List.filled(admissions.size, 1),
   }
 
   Keeper.restore(snapshot.to_bytes(), limit_of, [], [])
@@ -81,9 +83,10 @@ test "a save whose numbers or times are out of order is damaged" {
 
 // Restores a save that has one admission of 3, and these weights.
 fn restore_lowered(weights: [Weight]) -> Keeper<Int> {
-  receipt = Receipt { ..receipt_numbered(0), weight: 3 }
-  snapshot = Snapshot { clock: second(0), next_id: 1, admissions: [receipt], weights }
-  Keeper.restore(snapshot.to_bytes(), limit_of, [], [])
+  admissions = pack([Admission.in_full(Receipt { ..receipt_numbered(0), weight: 3 })])
+  var contents = bytes.encode(PackedSnapshot { clock: second(0), next_id: 1, admissions })
+  bytes.encode_to(PackedWeights { weights }, edit contents)
+  Keeper.restore(envelope.wrap(:save, contents), limit_of, [], [])
 }
 
 test "a save is damaged unless each admission has one weight that a lowering could leave" {
@@ -99,12 +102,7 @@ test "a save is damaged unless each admission has one weight that a lowering cou
 test "a saved admission with no weight or no keys is ignored" {
   receipt =
     each(Receipt { ..receipt_numbered(0), weight: 0 }, Receipt { ..receipt_numbered(0), keys: [] })
-  snapshot = Snapshot {
-    clock: second(0),
-    next_id: 1,
-    admissions: [receipt],
-    weights: [receipt.weight],
-  }
+  snapshot = Snapshot { clock: second(0), next_id: 1, admissions: [Admission.in_full(receipt)] }
 
   expect Keeper<Int>.restore(snapshot.to_bytes(), limit_of, [], []).key_count() == 0
 }

@@ -21,28 +21,39 @@ PackedSnapshot is Bytes { is_saved = true }
 PackedWeights is Bytes { is_saved = true }
 KeyLists<K: Key + Copy + Owned + Bytes<For>> is Bytes { is_saved = true }
 
-fn pack<K: Key + Copy + Owned + Bytes<Anywhere>>(receipts: [Receipt<K>]) -> PackedReceipts {
+// Packs the admissions' receipts, which don't say whether they've been lowered.
+fn pack<K: Key + Copy + Owned + Bytes<Anywhere>>(admissions: [Admission<K>]) -> PackedReceipts {
   PackedReceipts {
-    entries: receipts.map(each => PackedEntry { id: each.id, weight: each.weight, at: each.at }),
-    keys: bytes.encode(KeyLists<K>(receipts.map(each => each.keys))),
+    entries: admissions.map(each => {
+      PackedEntry { id: each.receipt.id, weight: each.receipt.weight, at: each.receipt.at }
+    }),
+    keys: bytes.encode(KeyLists<K>(admissions.map(each => each.receipt.keys))),
   }
 }
 
-fn unpack<K: Key + Copy + Owned + Bytes<Anywhere>>(packed: PackedReceipts) -> List<Receipt<K>>? {
+// If there are no weights, each admission counts for what its receipt says.
+fn unpack<K: Key + Copy + Owned + Bytes<Anywhere>>(
+  packed: PackedReceipts,
+  weights: List<Weight>?,
+) -> List<Admission<K>>? {
   key_lists = try bytes.try_decode<KeyLists<K>>(packed.keys)
   if key_lists.value.size != packed.entries.size { return none }
+  if weights is some(left) and left.size != packed.entries.size { return none }
 
   List.filled_by(packed.entries.size, index => {
     PackedEntry { id, weight, at } = packed.entries[index]
-    Receipt { id, keys: key_lists.value[index], weight, at }
+    Admission {
+      receipt: Receipt { id, keys: key_lists.value[index], weight, at },
+      weight: if weights is some(left) { left[index] } else { weight },
+    }
   })
 }
 
 fn Snapshot.to_bytes<K: Key + Copy + Owned + Bytes<Anywhere>>(self) -> List<u8> {
   packed = PackedSnapshot { clock: @clock, next_id: @next_id, admissions: pack(@admissions) }
   var contents = bytes.encode(packed)
-  if @weights != full_weights(@admissions) {
-    bytes.encode_to(PackedWeights { weights: @weights }, edit contents)
+  if @admissions.any(each => each.weight != each.receipt.weight) {
+    bytes.encode_to(PackedWeights { weights: @admissions.map(each => each.weight) }, edit contents)
   }
 
   envelope.wrap(:save, contents)
@@ -56,13 +67,13 @@ internal fn Snapshot.from_bytes<K: Key + Copy + Owned + Bytes<Anywhere>>(
   contents = try envelope.unwrap(:save, save)
   var end = 0
   packed = try bytes.try_decode_at<PackedSnapshot>(contents, edit end)
-  admissions = try unpack<K>(packed.admissions)
   rest = try contents.slice(end, contents.size)
   weights = if rest.is_empty() {
-    full_weights(admissions)
+    none
   } else {
-    (try bytes.try_decode<PackedWeights>(rest)).weights
+    some((try bytes.try_decode<PackedWeights>(rest)).weights)
   }
 
-  Snapshot { clock: packed.clock, next_id: packed.next_id, admissions, weights }
+  admissions = try unpack<K>(packed.admissions, weights)
+  Snapshot { clock: packed.clock, next_id: packed.next_id, admissions }
 }

@@ -249,7 +249,7 @@ proof fn restoring_makes_whole(snapshot: Snapshot<Text>, stored: Journal, keeper
 
   prove every key: Text, charge: Charge<Text> {
     if keeper.charges(key).has(charge) {
-      lists(snapshot.admissions, key, charge.as_admitted())
+      lists(receipts_in(snapshot.admissions), key, charge.as_admitted())
         or (charge.id >= snapshot.next_id and lists(admitted, key, charge.as_admitted()))
     }
   }
