@@ -5,8 +5,8 @@ part proofs/lowering_laws, proofs/restart_laws, proofs/crash_law
 import ./charge_log { Charge, held, live, lowered, with_weight }
 import ./envelope { is_damaged_copy }
 import ./quotas {
-  Conflict, Damaged, Decision, Keeper, Limit, Lowering, Receipt, Snapshot, Weight, are_in_order,
-  can_follow_on, goes_below, lists, lists_at_least, names, receipts_in, receipts_of,
+  Conflict, Damaged, Decision, Keeper, Limit, Lowering, Receipt, Snapshot, Weight, admits_at_least,
+  are_in_order, can_follow_on, goes_below, lists, lists_at_least, names, receipts_in, receipts_of,
 }
 
 // A call with any arguments at all: times needn't be in order, and receipts needn't be genuine.

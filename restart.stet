@@ -110,14 +110,8 @@ pub fn Keeper.restore<K: Key + Copy + Owned + Bytes<Anywhere>>(
 
   snapshot = Snapshot<K>.from_bytes(save) else fail Damaged {}
   var keeper = Keeper.from_snapshot(snapshot, limit_of)
-  spec saved = keeper
-  spec admitted = given_out + refunded + receipts_of(lowerings)
-  keeper.catch_up(given_out + refunded + lowerings.map(lowering => lowering.receipt))
-  spec caught_up = keeper
-  proof catching_up_adds(snapshot, admitted, saved, keeper)
-  keeper.refund_all(refunded)
-  proof refunding_removes(caught_up, keeper, refunded)
-  keeper.lower_all(lowerings)
+  keeper.catch_up(listed_in_full(given_out, refunded, lowerings))
+  keeper.lower_all(refunded, lowerings)
   spec unswept = keeper
   keeper.sweep(keeper.clock)
   prove every key: K { keeper.charges(key) == unswept.charges(key) }
@@ -195,65 +189,46 @@ fn Keeper.from_snapshot(snapshot: Snapshot<K>, take limit_of: fn(K) -> Limit) ->
 
 // Charges the admissions that came after this keeper's latest. It may fail partway, so it's only
 // for a keeper that's then dropped.
-fn Keeper.catch_up(edit self, take receipts: List<Receipt<K>>) fails Conflict {
-  claim succeeds == can_follow_on(old receipts, old @next_id, old @clock)
+fn Keeper.catch_up(edit self, take listed: List<Admission<K>>) fails Conflict {
+  spec receipts = receipts_in(old listed)
+
+  proved require are_in_full(listed)
+  claim succeeds == can_follow_on(receipts, old @next_id, old @clock)
   claim if succeeds {
     identical(@limit_of, old @limit_of)
-      and @goes_on_from(old receipts, old @next_id, old @clock)
+      and @goes_on_from(receipts, old @next_id, old @clock)
       and every key: K, charge: Charge<K> {
-        @charges(key).has(charge)
+        @counts_at_least(key, charge)
           == (@is_in_window(key, charge)
-            and ((old self).charges(key).has(charge)
-              or (charge.id >= old @next_id and lists(old receipts, key, charge))))
+            and ((old self).counts_at_least(key, charge)
+              or (charge.id >= old @next_id and lists_at_least(receipts, key, charge))))
       }
   }
 
-  later = numbered_from(@next_id, receipts)
-  proof order_shows_conflicts(old receipts, later, @next_id, @clock)
+  later = numbered_from(@next_id, listed)
+  proof order_shows_conflicts(old listed, later, @next_id, @clock)
   prove every key: K, charge: Charge<K> {
-    lists(later, key, charge) == (charge.id >= @next_id and lists(old receipts, key, charge))
+    admits_at_least(later, key, charge)
+      == (charge.id >= @next_id and lists_at_least(receipts, key, charge))
   }
 
-  @replay(all_in_full(later))
+  @replay(later)
 }
 
-fn Keeper.refund_all(edit self, refunded: [Receipt<K>]) {
-  claim identical(@limit_of, old @limit_of) and @clock == old @clock and @next_id == old @next_id
-  claim every key: K, charge: Charge<K> {
-    @charges(key).has(charge)
-      == ((old self).charges(key).has(charge) and not lists(refunded, key, charge.as_admitted()))
-  }
+// Makes the lowerings, and the refunds, which are lowerings to 0. Their order doesn't matter, since
+// each admission ends at the lowest weight.
+fn Keeper.lower_all(edit self, refunded: [Receipt<K>], lowerings: [Lowering<K>]) {
+  claim @is_lowered_from(old self, refunded, lowerings)
 
+  // Joining the lists would copy every receipt.
   for done, receipt in refunded {
-    invariant identical(@limit_of, old @limit_of)
-      and @clock == old @clock
-      and @next_id == old @next_id
-    invariant every key: K, charge: Charge<K> {
-      @charges(key).has(charge)
-        == ((old self).charges(key).has(charge)
-          and not lists(refunded[..done], key, charge.as_admitted()))
-    }
+    invariant @is_lowered_from(old self, refunded[..done], [])
 
-    _ = @refund(receipt)
-  }
-}
-
-// Makes the lowerings. Their order doesn't matter, since each admission ends at the lowest weight.
-fn Keeper.lower_all(edit self, lowerings: [Lowering<K>]) {
-  claim identical(@limit_of, old @limit_of) and @clock == old @clock and @next_id == old @next_id
-  claim every key: K, charge: Charge<K> {
-    @counts_at_least(key, charge)
-      == ((old self).counts_at_least(key, charge) and not goes_below(lowerings, charge))
+    _ = @lower(receipt, 0)
   }
 
   for done, lowering in lowerings {
-    invariant identical(@limit_of, old @limit_of)
-      and @clock == old @clock
-      and @next_id == old @next_id
-    invariant every key: K, charge: Charge<K> {
-      @counts_at_least(key, charge)
-        == ((old self).counts_at_least(key, charge) and not goes_below(lowerings[..done], charge))
-    }
+    invariant @is_lowered_from(old self, refunded, lowerings[..done])
 
     spec before = self
     _ = @lower(lowering.receipt, lowering.final_weight)
@@ -261,28 +236,33 @@ fn Keeper.lower_all(edit self, lowerings: [Lowering<K>]) {
   }
 }
 
-// Returns the receipts from this number on, in order. One that's repeated is kept once, unless a
+// Returns the admission of each receipt in any of the lists, as it was before it was lowered.
+fn listed_in_full<K: Key + Copy + Owned>(
+  given_out: [Receipt<K>],
+  refunded: [Receipt<K>],
+  lowerings: [Lowering<K>],
+) -> List<Admission<K>> {
+  claim receipts_in(result) == given_out + refunded + receipts_of(lowerings) and are_in_full(result)
+
+  var listed = List<Admission<K>>()
+  listed.reserve(given_out.size + refunded.size + lowerings.size)
+  for receipt in given_out { listed.push(Admission.in_full(receipt)) }
+  for receipt in refunded { listed.push(Admission.in_full(receipt)) }
+  for lowering in lowerings { listed.push(Admission.in_full(lowering.receipt)) }
+  listed
+}
+
+// Returns the admissions from this number on, in order. One that's repeated is kept once, unless a
 // different one has its number too.
 fn numbered_from<K: Key + Copy + Owned>(
   first_id: Int,
-  take receipts: List<Receipt<K>>,
-) -> List<Receipt<K>> {
-  claim is_selection(result, old receipts, first_id)
+  take admissions: List<Admission<K>>,
+) -> List<Admission<K>> {
+  claim is_selection(result, old admissions, first_id)
 
-  receipts.retain(receipt => receipt.id >= first_id)
-  receipts.sort_by_int(receipt => receipt.id)
-  receipts.dedup()
-  receipts
-}
-
-// This is a loop, since `map` would copy each receipt's keys.
-fn all_in_full<K: Key + Copy + Owned>(take receipts: List<Receipt<K>>) -> List<Admission<K>> {
-  claim receipts_in(result) == old receipts
-  claim every admission in result { admission.weight == admission.receipt.weight }
-
-  var admissions = List<Admission<K>>()
-  admissions.reserve(receipts.size)
-  for receipt in take receipts { admissions.push(Admission.in_full(receipt)) }
+  admissions.retain(admission => admission.receipt.id >= first_id)
+  admissions.sort_by_int(admission => admission.receipt.id)
+  admissions.dedup()
   admissions
 }
 
@@ -296,9 +276,10 @@ fn Keeper.replay(edit self, admissions: [Admission<K>]) fails Conflict {
     identical(@limit_of, old @limit_of)
       and @goes_on_from(receipts, old @next_id, old @clock)
       and every key: K, charge: Charge<K> {
-        @charges(key).has(charge)
+        @counts_at_least(key, charge)
           == (@is_in_window(key, charge)
-            and ((old self).charges(key).has(charge) or includes(admissions, key, charge)))
+            and ((old self).counts_at_least(key, charge)
+              or admits_at_least(admissions, key, charge)))
       }
   }
 
@@ -310,9 +291,10 @@ fn Keeper.replay(edit self, admissions: [Admission<K>]) fails Conflict {
     invariant are_in_order(receipts[..done], old @next_id, old @clock)
     invariant every each in receipts[..done] { each.id < @next_id and each.at <= @clock }
     invariant every key: K, charge: Charge<K> {
-      @charges(key).has(charge)
+      @counts_at_least(key, charge)
         == (@is_in_window(key, charge)
-          and ((old self).charges(key).has(charge) or includes(admissions[..done], key, charge)))
+          and ((old self).counts_at_least(key, charge)
+            or admits_at_least(admissions[..done], key, charge)))
     }
 
     Admission { receipt, weight } = admission
@@ -327,6 +309,10 @@ internal spec fn Admission.charge(self) -> Charge<K> { @receipt.charge_of(@weigh
 
 internal spec fn receipts_in<K: Key + Copy + Owned>(admissions: [Admission<K>]) -> [Receipt<K>] {
   admissions.map(admission => admission.receipt)
+}
+
+spec fn are_in_full<K: Key + Copy + Owned>(admissions: [Admission<K>]) -> Bool {
+  every admission in admissions { admission.weight == admission.receipt.weight }
 }
 
 // Whether this has the keeper's clock and next number, and just the admissions that count against
@@ -419,7 +405,7 @@ internal spec fn Keeper.is_restored_from(
 ) -> Bool {
   admitted = given_out + refunded + receipts_of(lowerings)
   @goes_on_from(admitted, snapshot.next_id, snapshot.clock) and every key: K, charge: Charge<K> {
-    was_admitted = snapshot.counts_at_least(key, charge)
+    was_admitted = admits_at_least(snapshot.admissions, key, charge)
       or (charge.id >= snapshot.next_id and lists_at_least(admitted, key, charge))
     @counts_at_least(key, charge)
       == (was_admitted
@@ -427,6 +413,24 @@ internal spec fn Keeper.is_restored_from(
         and not lists(refunded, key, charge.as_admitted())
         and not goes_below(lowerings, charge))
   }
+}
+
+// Whether this is the earlier keeper, less just what these refunds and lowerings take.
+spec fn Keeper.is_lowered_from(
+  self,
+  before: Keeper<K>,
+  refunded: [Receipt<K>],
+  lowerings: [Lowering<K>],
+) -> Bool {
+  identical(@limit_of, before.limit_of)
+    and @clock == before.clock
+    and @next_id == before.next_id
+    and every key: K, charge: Charge<K> {
+      @counts_at_least(key, charge)
+        == (before.counts_at_least(key, charge)
+          and not lists(refunded, key, charge.as_admitted())
+          and not goes_below(lowerings, charge))
+    }
 }
 
 internal spec fn receipts_of<K: Key + Copy + Owned>(lowerings: [Lowering<K>]) -> [Receipt<K>] {
@@ -449,12 +453,18 @@ internal spec fn Keeper.counts_at_least(self, key: K, charge: Charge<K>) -> Bool
   charge.weight > 0 and has_at_least(@charges(key), charge)
 }
 
-internal spec fn Snapshot.counts_at_least(self, key: K, charge: Charge<K>) -> Bool {
-  any each: Charge<K> {
-    includes(@admissions, key, each) and each.is_at_least(charge)
+// Whether one of the admissions is this charge's, names the key and has this weight or more.
+internal spec fn admits_at_least<K: Key + Copy + Owned>(
+  admissions: [Admission<K>],
+  key: K,
+  charge: Charge<K>,
+) -> Bool {
+  any admission in admissions {
+    admission.charge().is_at_least(charge) and admission.receipt.keys.has(key)
   }
 }
 
+// The same, for admissions that count for what their receipts say.
 internal spec fn lists_at_least<K: Key + Copy + Owned>(
   receipts: [Receipt<K>],
   key: K,
@@ -463,24 +473,24 @@ internal spec fn lists_at_least<K: Key + Copy + Owned>(
   lists(receipts, key, charge.as_admitted()) and charge.weight <= charge.admitted_weight
 }
 
-// Whether `selected` has the receipts from this number on, in order, with no two alike side by
+// Whether `selected` has the admissions from this number on, in order, with no two alike side by
 // side.
 spec fn is_selection<K: Key + Copy + Owned>(
-  selected: [Receipt<K>],
-  receipts: [Receipt<K>],
+  selected: [Admission<K>],
+  listed: [Admission<K>],
   first_id: Int,
 ) -> Bool {
-  every receipt in selected { receipts.has(receipt) and receipt.id >= first_id }
-    and every receipt in receipts { receipt.id < first_id or selected.has(receipt) }
-    and selected.sorted((a, b) => a.id < b.id)
+  every each in selected { listed.has(each) and each.receipt.id >= first_id }
+    and every each in listed { each.receipt.id < first_id or selected.has(each) }
+    and selected.sorted((a, b) => a.receipt.id < b.receipt.id)
     and every i in 1..selected.size { selected[i - 1] != selected[i] }
 }
 
 // Whether each key is charged for just those admissions that name it and are in its window.
 internal spec fn Keeper.is_charged_for(self, snapshot: Snapshot<K>) -> Bool {
   every key: K, charge: Charge<K> {
-    @charges(key).has(charge)
-      == (@is_in_window(key, charge) and includes(snapshot.admissions, key, charge))
+    @counts_at_least(key, charge)
+      == (@is_in_window(key, charge) and admits_at_least(snapshot.admissions, key, charge))
   }
 }
 
@@ -495,15 +505,4 @@ internal spec fn lists<K: Key + Copy + Owned>(
   charge: Charge<K>,
 ) -> Bool {
   any receipt in receipts { receipt.charge() == charge and receipt.keys.has(key) }
-}
-
-// Whether one of the admissions makes this charge to this key.
-internal spec fn includes<K: Key + Copy + Owned>(
-  admissions: [Admission<K>],
-  key: K,
-  charge: Charge<K>,
-) -> Bool {
-  any admission in admissions {
-    admission.charge() == charge and admission.receipt.keys.has(key)
-  }
 }

@@ -261,7 +261,8 @@ proof fn restoring_makes_whole(snapshot: Snapshot<Text>, stored: Journal, keeper
       keeper.charges(other).has(charge)
     }
   } by {
-    prove snapshot.counts_at_least(other, charge) == snapshot.counts_at_least(key, charge)
+    prove admits_at_least(snapshot.admissions, other, charge)
+      == admits_at_least(snapshot.admissions, key, charge)
     prove lists(stored.refunded, other, charge.as_admitted())
       == lists(stored.refunded, key, charge.as_admitted())
     prove keeper.counts_at_least(other, charge)
@@ -295,7 +296,7 @@ proof fn restored_is_alike(
     restored.counts_at_least(key, charge) == original.counts_at_least(key, charge)
   } by {
     if original.is_in_window(key, charge) {
-      prove snapshot.counts_at_least(key, charge) == saved.counts_at_least(key, charge)
+      prove admits_at_least(snapshot.admissions, key, charge) == saved.counts_at_least(key, charge)
         or not saved.is_in_window(key, charge)
       prove saved.is_in_window(key, charge)
       if charge.id >= saved.next_id {

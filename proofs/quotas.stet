@@ -50,13 +50,27 @@ proof fn one_for_each_id<K: Key + Copy + Owned>(charges: [Charge<K>]) {
 
 // Once the receipts are sorted, any conflict shows as two that are out of order.
 proof fn order_shows_conflicts<K: Key + Copy + Owned>(
-  receipts: [Receipt<K>],
-  selected: [Receipt<K>],
+  listed: [Admission<K>],
+  selected: [Admission<K>],
   next_id: Int,
   clock: Moment,
 ) {
-  require is_selection(selected, receipts, next_id)
-  claim are_in_order(selected, next_id, clock) == can_follow_on(receipts, next_id, clock)
+  require are_in_full(listed), is_selection(selected, listed, next_id)
+  claim are_in_order(receipts_in(selected), next_id, clock)
+    == can_follow_on(receipts_in(listed), next_id, clock)
+
+  prove are_in_full(selected)
+  prove every i in 1..selected.size { selected[i - 1].receipt != selected[i].receipt }
+  prove every receipt in receipts_in(selected) {
+    receipts_in(listed).has(receipt) and receipt.id >= next_id
+  }
+
+  prove every receipt in receipts_in(listed) {
+    receipt.id < next_id or receipts_in(selected).has(receipt)
+  }
+
+  prove receipts_in(selected).sorted((a, b) => a.id < b.id)
+  prove every i in 1..selected.size { receipts_in(selected)[i - 1] != receipts_in(selected)[i] }
 }
 
 internal proof fn lowering_caps<K: Key + Copy + Owned>(
@@ -73,45 +87,5 @@ internal proof fn lowering_caps<K: Key + Copy + Owned>(
     after.counts_at_least(key, charge)
       == (before.counts_at_least(key, charge)
         and not (receipt.charge() == charge.as_admitted() and weight < charge.weight))
-  }
-}
-
-proof fn catching_up_adds<K: Key + Copy + Owned>(
-  snapshot: Snapshot<K>,
-  admitted: [Receipt<K>],
-  before: Keeper<K>,
-  after: Keeper<K>,
-) {
-  require before.is_charged_for(snapshot),
-    identical(after.limit_of, before.limit_of),
-    after.clock >= before.clock
-  require every key: K, charge: Charge<K> {
-    after.charges(key).has(charge)
-      == (after.is_in_window(key, charge)
-        and (before.charges(key).has(charge)
-          or (charge.id >= snapshot.next_id and lists(admitted, key, charge))))
-  }
-
-  claim every key: K, charge: Charge<K> {
-    after.counts_at_least(key, charge)
-      == (after.is_in_window(key, charge)
-        and (snapshot.counts_at_least(key, charge)
-          or (charge.id >= snapshot.next_id and lists_at_least(admitted, key, charge))))
-  }
-}
-
-proof fn refunding_removes<K: Key + Copy + Owned>(
-  before: Keeper<K>,
-  after: Keeper<K>,
-  refunded: [Receipt<K>],
-) {
-  require every key: K, charge: Charge<K> {
-    after.charges(key).has(charge)
-      == (before.charges(key).has(charge) and not lists(refunded, key, charge.as_admitted()))
-  }
-
-  claim every key: K, charge: Charge<K> {
-    after.counts_at_least(key, charge)
-      == (before.counts_at_least(key, charge) and not lists(refunded, key, charge.as_admitted()))
   }
 }
