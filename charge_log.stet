@@ -19,7 +19,8 @@ pub data Charge<K: Key + Copy + Owned> {
 }
 
 // Compares two charges without their keys. JavaScript would go through the whole list, even if the
-// two share it.
+// two share it. That's safe for two of one keeper's charges, since those with the same id have the
+// same keys. A receipt may be another keeper's, so `Keeper.find_charge` does compare its keys.
 pub fn Charge.looks_like(self, other: Charge<K>) -> Bool {
   @id == other.id and @at == other.at and @weight == other.weight
 }
@@ -80,8 +81,8 @@ pub fn ChargeLog.counting(self, cutoff: Int) -> List<Charge<K>> {
   @charges.filter(charge => charge.weight > 0 and charge.at > cutoff)
 }
 
-// Lowers a charge to `weight`, if it still counts, and a weight of 0 refunds it. Its weight has to
-// match, so one that's been lowered already isn't found.
+// Lowers a charge to `weight`, if it still counts, and a weight of 0 refunds it. The stored weight
+// has to match too. That's what keeps a key that's listed twice from being lowered twice.
 pub fn ChargeLog.lower(edit self, charge: Charge<K>, weight: Int, cutoff: Int) {
   proved require 0 <= weight < charge.weight and has_no_lookalike(live(@charges, cutoff), charge)
   claim live(@charges, cutoff) == with_weight(live(old @charges, cutoff), charge, weight)

@@ -1,6 +1,8 @@
 // A log for each key that's in use, and the clearing of keys that have gone idle. A cutoff is as in
 // charge_log.stet, and each key has its own.
 
+part proofs/key_logs
+
 import ./charge_log {
   Charge, ChargeLog, adds_nothing, can_follow, has_no_lookalike, live, only_live_hold_keys,
   with_weight,
@@ -24,7 +26,29 @@ pub fn KeyLogs.new() -> KeyLogs<K> {
   KeyLogs { by_key: Map(), untidied: 0, peak_size: 0 }
 }
 
-pub fn KeyLogs.add(edit self, key: K, take charge: Charge<K>, cutoff: Int) {
+// Adds a new charge to each of these keys, once even if a key is listed twice.
+pub fn KeyLogs.add_to_all(edit self, keys: [K], charge: Charge<K>, cutoff_of: fn(K) -> Int) {
+  proved require every key: K {
+    can_follow(stored(@by_key, key), charge)
+      and not stored(@by_key, key).has(charge)
+      and charge.at > cutoff_of(key)
+  }
+
+  claim @has_added(old self, keys, charge, cutoff_of)
+  claim @backlog(cutoff_of) <= (old self).backlog(cutoff_of) + 2 * keys.size
+
+  for done, key in keys {
+    invariant @has_added(old self, keys[..done], charge, cutoff_of)
+    invariant @backlog(cutoff_of) <= (old self).backlog(cutoff_of) + 2 * done
+
+    proof charge_log.live_members(stored(old @by_key, key), cutoff_of(key))
+    spec previous = self
+    @add(key, charge, cutoff_of(key))
+    proof backlog_rises_by_two(previous, self, key, cutoff_of)
+  }
+}
+
+fn KeyLogs.add(edit self, key: K, take charge: Charge<K>, cutoff: Int) {
   spec before = stored(old @by_key, key)
 
   proved require can_follow(before, charge) and charge.at > cutoff
@@ -68,7 +92,28 @@ pub fn KeyLogs.share(self, keys: [K]) -> Frozen<List<K>> {
   Frozen.of(copy keys)
 }
 
-pub fn KeyLogs.lower(edit self, key: K, charge: Charge<K>, weight: Int, cutoff: Int) {
+// Lowers a charge on each of these keys that still holds it. A key that's listed twice is lowered
+// once, since by its second turn its log has no charge of the old weight to match.
+pub fn KeyLogs.lower_in_all(
+  edit self,
+  keys: [K],
+  charge: Charge<K>,
+  weight: Int,
+  cutoff_of: fn(K) -> Int,
+) {
+  proved require 0 <= weight < charge.weight
+  proved require every key: K { has_no_lookalike(@counting(key, cutoff_of), charge) }
+  claim @has_lowered(old self, keys, charge, weight, cutoff_of)
+
+  for done, key in keys {
+    invariant @has_lowered(old self, keys[..done], charge, weight, cutoff_of)
+
+    proof charge_log.with_weight_twice((old self).counting(key, cutoff_of), charge, weight)
+    @lower(key, charge, weight, cutoff_of(key))
+  }
+}
+
+fn KeyLogs.lower(edit self, key: K, charge: Charge<K>, weight: Int, cutoff: Int) {
   spec before = stored(old @by_key, key)
 
   proved require 0 <= weight < charge.weight and has_no_lookalike(live(before, cutoff), charge)
@@ -157,6 +202,48 @@ fn KeyLogs.release_spare_room(edit self) {
 // The charges that are stored for a key, whether or not they still count.
 pub spec fn stored<K: Key + Copy + Owned>(by_key: Map<K, ChargeLog<K>>, key: K) -> [Charge<K>] {
   if by_key.get(key) is some(log) { log.charges } else { [] }
+}
+
+// The charges that still count against a key.
+pub spec fn KeyLogs.counting(self, key: K, cutoff_of: fn(K) -> Int) -> [Charge<K>] {
+  live(stored(@by_key, key), cutoff_of(key))
+}
+
+// Whether these are the earlier logs with the charge added to just these keys. A log that has grown
+// stores at most twice the charges that count.
+pub spec fn KeyLogs.has_added(
+  self,
+  before: KeyLogs<K>,
+  keys: [K],
+  charge: Charge<K>,
+  cutoff_of: fn(K) -> Int,
+) -> Bool {
+  every key: K {
+    @counting(key, cutoff_of)
+        == before.counting(key, cutoff_of) + if keys.has(key) { [charge] } else { [] }
+      and can_follow(stored(@by_key, key), charge)
+      and stored(@by_key, key).size
+        <= max(stored(before.by_key, key).size, 2 * @counting(key, cutoff_of).size)
+  }
+}
+
+// Whether these are the earlier logs with the charge at this weight on just these keys. No log has
+// grown, and no key has been added, removed or moved.
+pub spec fn KeyLogs.has_lowered(
+  self,
+  before: KeyLogs<K>,
+  keys: [K],
+  charge: Charge<K>,
+  weight: Int,
+  cutoff_of: fn(K) -> Int,
+) -> Bool {
+  @by_key.size == before.by_key.size and keeps_places(before, self) and every key: K {
+    counted = before.counting(key, cutoff_of)
+    @counting(key, cutoff_of)
+        == if keys.has(key) { with_weight(counted, charge, weight) } else { counted }
+      and adds_nothing(stored(before.by_key, key), stored(@by_key, key))
+      and stored(@by_key, key).size <= stored(before.by_key, key).size
+  }
 }
 
 pub spec fn is_busy<K: Key + Copy + Owned>(

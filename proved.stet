@@ -60,6 +60,7 @@ pub fn run_with_ledger(
           0,
         )
         ledger = ledger_after(ledger, receipt, 0)
+        prove agree(keeper, key, ledger, limit)
       }
       :lower(receipt, weight) => {
         _ = keeper.lower(receipt, weight)
@@ -71,8 +72,14 @@ pub fn run_with_ledger(
           weight,
         )
         ledger = ledger_after(ledger, receipt, weight)
+        prove agree(keeper, key, ledger, limit)
       }
-      :sweep(now) => keeper.sweep(now)
+      :sweep(now) => {
+        spec cutoff = keeper.clock.micros() - limit.window.micros()
+        keeper.sweep(now)
+        proof charge_log.live_later(ledger, cutoff, keeper.clock.micros() - limit.window.micros())
+        prove agree(keeper, key, ledger, limit)
+      }
     }
   }
 

@@ -115,7 +115,7 @@ pub fn Keeper.admit(edit self, keys: [K], weight: Weight, now: Moment) -> Decisi
       and @next_id == receipt.id + 1
       and every key: K {
         @charges(key)
-          == live((old self).charges(key), @limit_of(key).cutoff(start))
+          == live((old self).charges(key), @cutoff(key))
             + if weight > 0 and keys.has(key) { [receipt.charge()] } else { [] }
       }
   }
@@ -130,11 +130,7 @@ pub fn Keeper.admit(edit self, keys: [K], weight: Weight, now: Moment) -> Decisi
   prove every key in keys {
     weight == 0 or @used(key, at) == (old self).used(key, at) + weight
   } by {
-    charge_log.held_with_one_more(
-      (old self).charges(key),
-      receipt.charge(),
-      @limit_of(key).cutoff(at),
-    )
+    charge_log.held_with_one_more((old self).charges(key), receipt.charge(), @cutoff(key))
   }
 
   :admitted(receipt)
@@ -148,7 +144,7 @@ fn Keeper.record(edit self, receipt: Receipt<K>, weight: Weight) {
   claim @backlog() <= max((old self).backlog(), 4 * @busy_count()) and @grew_in_proportion(old self)
   claim every key: K {
     @charges(key)
-      == live((old self).charges(key), @limit_of(key).cutoff(receipt.at))
+      == live((old self).charges(key), @cutoff(key))
         + if weight > 0 and receipt.keys.has(key) { [receipt.charge_of(weight)] } else { [] }
   }
 
@@ -158,35 +154,14 @@ fn Keeper.record(edit self, receipt: Receipt<K>, weight: Weight) {
   proof backlog_falls(old self, self)
   if weight > 0 {
     charge = Charge { id, at: at.micros(), weight, admitted_weight, keys: @logs.share(keys) }
-    for done, key in keys {
-      invariant @backlog() <= (old self).backlog() + 2 * done and @grew_in_proportion(old self)
-      invariant every other: K {
-        spec cutoff = @limit_of(other).cutoff(at)
-        spec before = stored((old self).logs.by_key, other)
-        spec after = stored(@logs.by_key, other)
-        live(after, cutoff)
-            == live(before, cutoff) + if keys[..done].has(other) { [charge] } else { [] }
-          and can_follow(after, charge)
-      }
-
-      proof charge_log.live_members(stored((old self).logs.by_key, key), @limit_of(key).cutoff(at))
-      spec previous = self
-      @logs.add(key, charge, @limit_of(key).cutoff(at))
-
-      // Only the new charge has its id, so those with the same id still agree.
-      prove every other: K {
-        every each in live(stored(@logs.by_key, other), @limit_of(other).cutoff(at)) {
-          each == charge or (each.id < id and (old self).charges(other).has(each))
-        }
-      }
-
-      proof backlog_rises_by_two(previous, self, key)
-    }
+    spec before_adding = self
+    @logs.add_to_all(keys, charge, key => @limit_of(key).cutoff(@clock))
+    proof adding_keeps_agreement(before_adding, @logs, keys, charge)
   }
 
   // Checking two keys for each that may have been added clears idle ones faster than they come.
   prove @backlog() <= (old self).backlog() + 2 * keys.size
-  @logs.tidy_next(2 * keys.size, key => @limit_of(key).cutoff(at))
+  @logs.tidy_next(2 * keys.size, key => @limit_of(key).cutoff(@clock))
   prove @backlog() <= max((old self).backlog(), 4 * @busy_count())
 }
 
@@ -228,40 +203,8 @@ pub fn Keeper.lower(edit self, receipt: Receipt<K>, final_weight: Weight) -> Wei
 
   charge = @find_charge(receipt) else return 0
   if charge.weight <= final_weight { return 0 }
-  prove every key: K { receipt.keys.has(key) or not @charges(key).has(charge) }
-  for done, key in receipt.keys {
-    invariant every other: K { @log_size(other) <= (old self).log_size(other) }
-    invariant every other: K {
-      live(stored(@logs.by_key, other), @limit_of(other).cutoff(@clock))
-        == if receipt.keys[..done].has(other) {
-          with_weight((old self).charges(other), charge, final_weight)
-        } else {
-          (old self).charges(other)
-        }
-    }
-
-    proof charge_log.with_weight_twice((old self).charges(key), charge, final_weight)
-    @logs.lower(key, charge, final_weight, @limit_of(key).cutoff(@clock))
-  }
-
-  prove every key: K {
-    @charges(key) == with_weight((old self).charges(key), charge, final_weight)
-      and @charges(key) == lowered((old self).charges(key), receipt.charge(), final_weight)
-  } by {
-    charge_log.lowering_changes_one((old self).charges(key), charge, final_weight)
-  }
-
-  // Each key's copy of the charge has changed alike, so those with the same id still agree.
-  prove every key: K {
-    @charges(key).size <= (old self).charges(key).size and every each in @charges(key) {
-      if each.id == charge.id {
-        (old self).charges(key).has(charge) and each == Charge { ..charge, weight: final_weight }
-      } else {
-        (old self).charges(key).has(each)
-      }
-    }
-  }
-
+  @logs.lower_in_all(receipt.keys, charge, final_weight, key => @limit_of(key).cutoff(@clock))
+  proof lowering_keeps_agreement(old self, @logs, receipt.keys, charge, final_weight)
   proof backlog_falls(old self, self)
   charge.weight - final_weight
 }
@@ -350,12 +293,10 @@ pub fn Keeper.remaining(self, key: K, now: Moment) -> Weight {
 // traffic drops.
 pub fn Keeper.sweep(edit self, now: Moment) {
   claim @clock == max(now, old @clock) and @next_id == old @next_id
-  claim every key: K {
-    @charges(key) == live((old self).charges(key), @limit_of(key).cutoff(@clock))
-  }
+  claim every key: K { @charges(key) == live((old self).charges(key), @cutoff(key)) }
 
   // No idle key is left, and no key stores more than twice the charges that still count.
-  claim every key, log in @logs.by_key { is_compact(log, @limit_of(key).cutoff(@clock)) }
+  claim every key, log in @logs.by_key { is_compact(log, @cutoff(key)) }
 
   // A charge that no longer counts holds no memory outside its log, however wide its request was.
   claim every key, log in @logs.by_key {
@@ -367,9 +308,7 @@ pub fn Keeper.sweep(edit self, now: Moment) {
 
   // A sweep adds no charge, so those with the same id still agree.
   prove every key: K {
-    every each in live(stored(@logs.by_key, key), @limit_of(key).cutoff(@clock)) {
-      (old self).charges(key).has(each)
-    }
+    every each in @charges(key) { (old self).charges(key).has(each) }
   }
 }
 
@@ -389,9 +328,12 @@ internal spec fn Receipt.charge_of(self, weight: Weight) -> Charge<K> {
   Charge { id: @id, at: @at.micros(), weight, admitted_weight: @weight, keys: Frozen.of(@keys) }
 }
 
+// By the keeper's clock, a charge to this key has expired if it was made at or before this time.
+internal spec fn Keeper.cutoff(self, key: K) -> Int { @limit_of(key).cutoff(@clock) }
+
 // The charges that count against a key at the keeper's clock.
 internal spec fn Keeper.charges(self, key: K) -> [Charge<K>] {
-  live(stored(@logs.by_key, key), @limit_of(key).cutoff(@clock))
+  live(stored(@logs.by_key, key), @cutoff(key))
 }
 
 // Whether the receipt's admission counts against a key, at any weight.
@@ -409,11 +351,9 @@ spec fn Keeper.grew_in_proportion(self, before: Keeper<K>) -> Bool {
 }
 
 // How many keys have a charge that counts at the keeper's clock.
-internal spec fn Keeper.busy_count(self) -> Int {
-  busy_count(@logs.by_key, key => @limit_of(key).cutoff(@clock))
-}
+internal spec fn Keeper.busy_count(self) -> Int { busy_count(@logs.by_key, key => @cutoff(key)) }
 
-internal spec fn Keeper.backlog(self) -> Int { @logs.backlog(key => @limit_of(key).cutoff(@clock)) }
+internal spec fn Keeper.backlog(self) -> Int { @logs.backlog(key => @cutoff(key)) }
 
 // The weight that will still count against a key at a time that's no earlier than the clock.
 internal spec fn Keeper.used(self, key: K, time: Moment) -> Int {

@@ -103,9 +103,7 @@ pub fn Keeper.restore<K: Key + Copy + Owned + Bytes<Anywhere>>(
 
   // No idle key is stored.
   claim if succeeds {
-    every key, log in result.logs.by_key {
-      is_compact(log, result.limit_of(key).cutoff(result.clock))
-    }
+    every key, log in result.logs.by_key { is_compact(log, result.cutoff(key)) }
   }
 
   snapshot = Snapshot<K>.from_bytes(save) else fail Damaged {}
@@ -495,7 +493,7 @@ internal spec fn Keeper.is_charged_for(self, snapshot: Snapshot<K>) -> Bool {
 }
 
 internal spec fn Keeper.is_in_window(self, key: K, charge: Charge<K>) -> Bool {
-  charge.weight > 0 and charge.at > @limit_of(key).cutoff(@clock)
+  charge.weight > 0 and charge.at > @cutoff(key)
 }
 
 // Whether one of the receipts is for this charge to this key.

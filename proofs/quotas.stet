@@ -9,27 +9,74 @@ proof fn backlog_falls<K: Key + Copy + Owned>(before: Keeper<K>, after: Keeper<K
   claim after.backlog() <= before.backlog()
 }
 
-proof fn backlog_rises_by_two<K: Key + Copy + Owned>(before: Keeper<K>, after: Keeper<K>, key: K) {
-  require after.key_count() <= before.key_count() + Int(not before.logs.by_key.has(key))
-  require keeps_places(before.logs, after.logs)
-  require every other: K {
-    other == key or after.charges(other) == before.charges(other)
+// Only the new charge has its id, so those with the same id still agree.
+proof fn adding_keeps_agreement<K: Key + Copy + Owned>(
+  before: Keeper<K>,
+  after: KeyLogs<K>,
+  keys: [K],
+  charge: Charge<K>,
+) {
+  require after.has_added(before.logs, keys, charge, key => before.cutoff(key))
+  require every key: K {
+    every each in before.charges(key) { each.id < charge.id }
   }
 
-  claim after.backlog() <= before.backlog() + 2
-
-  waited = before.logs.by_key.entry_list()
-    .first_items(before.logs.untidied)
-    .map(entry => is_busy(entry, each => before.limit_of(each).cutoff(before.clock)))
-  waiting = after.logs.by_key.entry_list()
-    .first_items(after.logs.untidied)
-    .map(entry => is_busy(entry, each => after.limit_of(each).cutoff(after.clock)))
-
-  prove if before.logs.by_key.position(key) is some(at) and at < waiting.size {
-    waiting == waited.with_item_at(at, waiting[at])
-  } else {
-    waiting == waited
+  claim every key: K, other_key: K {
+    agree_by_id(before.counting_in(after, key), before.counting_in(after, other_key))
   }
+
+  prove every key: K {
+    every each in before.counting_in(after, key) {
+      each == charge or (each.id < charge.id and before.charges(key).has(each))
+    }
+  }
+}
+
+// Each key's copy of the charge changes alike, so those with the same id still agree.
+proof fn lowering_keeps_agreement<K: Key + Copy + Owned>(
+  before: Keeper<K>,
+  after: KeyLogs<K>,
+  keys: [K],
+  charge: Charge<K>,
+  weight: Weight,
+) {
+  require after.has_lowered(before.logs, keys, charge, weight, key => before.cutoff(key))
+  require weight < charge.weight, charge.keys?.value == keys
+  require every key: K {
+    every each in before.charges(key) { each.id != charge.id or each == charge }
+  }
+
+  claim every key: K {
+    before.counting_in(after, key) == lowered(before.charges(key), charge.as_admitted(), weight)
+  }
+
+  claim every key: K, other_key: K {
+    agree_by_id(before.counting_in(after, key), before.counting_in(after, other_key))
+  }
+
+  prove every key: K { keys.has(key) or not before.charges(key).has(charge) }
+  prove every key: K {
+    before.counting_in(after, key) == with_weight(before.charges(key), charge, weight)
+      and before.counting_in(after, key)
+        == lowered(before.charges(key), charge.as_admitted(), weight)
+  } by {
+    charge_log.lowering_changes_one(before.charges(key), charge, weight)
+  }
+
+  prove every key: K {
+    every each in before.counting_in(after, key) {
+      if each.id == charge.id {
+        before.charges(key).has(charge) and each == Charge { ..charge, weight }
+      } else {
+        before.charges(key).has(each)
+      }
+    }
+  }
+}
+
+// What would count against a key if the keeper had these logs.
+spec fn Keeper.counting_in(self, logs: KeyLogs<K>, key: K) -> [Charge<K>] {
+  live(stored(logs.by_key, key), @cutoff(key))
 }
 
 proof fn one_for_each_id<K: Key + Copy + Owned>(charges: [Charge<K>]) {
