@@ -1,3 +1,5 @@
+import ./tests/helpers { at, spend }
+
 type Scope = account(Text) | everyone
 
 table limit_of(scope: Scope) -> Limit {
@@ -9,19 +11,11 @@ const ann: List<Scope> = [:account("ann"), :everyone]
 const bo: List<Scope> = [:account("bo"), :everyone]
 const last_moment = Moment.checked_from_micros(1 << 59) else panic("it's in a Moment's range")
 
-fn at(since_epoch: Duration) -> Moment { Moment.epoch() + since_epoch }
-
 fn new_keeper() -> Keeper<Scope> { Keeper.new(limit_of) }
-
-// Admits a request that has to fit.
-fn Keeper.spend(edit self, keys: [K], weight: Weight, now: Moment) -> Receipt<K> {
-  :admitted(receipt) = @admit(keys, weight, now) else panic("the request was refused")
-  receipt
-}
 
 test "an admission stops counting exactly one window later" {
   var keeper = new_keeper()
-  _ = keeper.spend(ann, 10, at(30s))
+  _ = spend(edit keeper, ann, 10, at(30s))
   expect keeper.admit(ann, 1, at(60s)) == :retry_at(at(90s))
   expect keeper.admit(ann, 1, at(90s - 1us)) == :retry_at(at(90s))
   expect keeper.admit(ann, 10, at(90s)) is :admitted(_)
@@ -29,22 +23,25 @@ test "an admission stops counting exactly one window later" {
 
 test "a heavier request waits for more admissions to expire" {
   var keeper = new_keeper()
-  for (weight, time) in [(2, 0s), (3, 10s), (4, 20s)] { _ = keeper.spend(ann, weight, at(time)) }
+  for (weight, time) in [(2, 0s), (3, 10s), (4, 20s)] {
+    _ = spend(edit keeper, ann, weight, at(time))
+  }
+
   expect [1, 2, 3, 4, 6, 7, 10].map(weight => keeper.earliest_fit(ann, weight, at(25s)))
     == [25s, 60s, 60s, 70s, 70s, 80s, 80s].map(time => some(at(time)))
 }
 
 test "the quoted time is that of the slowest limit" {
   var keeper = new_keeper()
-  _ = keeper.spend(ann, 10, at(0s))
-  _ = keeper.spend(bo, 10, at(1s))
+  _ = spend(edit keeper, ann, 10, at(0s))
+  _ = spend(edit keeper, bo, 10, at(1s))
   expect keeper.admit(ann, 5, at(2s)) == :retry_at(at(1m))
   expect keeper.admit(ann, 6, at(2s)) == :retry_at(at(24h))
 }
 
 test "a request that one limit refuses isn't charged to the others" {
   var keeper = new_keeper()
-  _ = keeper.spend(ann, 10, at(0s))
+  _ = spend(edit keeper, ann, 10, at(0s))
   expect keeper.admit([:everyone, :account("ann")], 1, at(1s)) is :retry_at(_)
   expect keeper.remaining(:everyone, at(1s)) == 15
   expect keeper.remaining(:account("ann"), at(1s)) == 0
@@ -54,37 +51,37 @@ test "a request that one limit refuses isn't charged to the others" {
 test "a request that's over any capacity never fits, and doesn't move the clock" {
   var keeper = new_keeper()
   expect keeper.admit(ann, 11, at(1000h)) == :never_fits
-  expect keeper.spend(ann, 10, at(0s)).at == at(0s)
+  expect spend(edit keeper, ann, 10, at(0s)).at == at(0s)
 }
 
 test "a time that runs backwards is taken to be the latest one" {
   var keeper = new_keeper()
-  _ = keeper.spend(ann, 6, at(100s))
-  expect keeper.spend(ann, 4, at(0s)).at == at(100s)
+  _ = spend(edit keeper, ann, 6, at(100s))
+  expect spend(edit keeper, ann, 4, at(0s)).at == at(100s)
   expect keeper.admit(ann, 1, at(60s)) == :retry_at(at(160s))
 }
 
 test "a key that's listed twice is charged once" {
   var keeper = new_keeper()
-  _ = keeper.spend(ann + ann, 6, at(0s))
+  _ = spend(edit keeper, ann + ann, 6, at(0s))
   expect keeper.remaining(:account("ann"), at(0s)) == 4
 }
 
 test "a request with no weight or no keys always fits" {
   var keeper = new_keeper()
-  _ = keeper.spend(ann, 10, at(0s))
+  _ = spend(edit keeper, ann, 10, at(0s))
   expect keeper.admit(ann, 0, at(0s)) is :admitted(_)
   expect keeper.admit([], Int.max_value(), at(0s)) is :admitted(_)
 }
 
 test "limits hold at both ends of time" {
   var keeper = new_keeper()
-  expect keeper.spend(ann, 10, first_moment).at == first_moment
+  expect spend(edit keeper, ann, 10, first_moment).at == first_moment
   expect keeper.admit(ann, 1, first_moment) == :retry_at(first_moment + 1m)
 
-  _ = keeper.spend(ann, 10, last_moment - 1m)
+  _ = spend(edit keeper, ann, 10, last_moment - 1m)
   expect keeper.admit(ann, 1, last_moment - 1m) == :retry_at(last_moment)
-  _ = keeper.spend(ann, 10, last_moment)
+  _ = spend(edit keeper, ann, 10, last_moment)
   expect keeper.admit(ann, 1, last_moment) == :never_fits
 }
 
@@ -94,7 +91,7 @@ test "the largest weights don't overflow" {
   most = Int.max_value()
   var keeper = Keeper<Int>.new(same_limit(_, Limit { capacity: most, window: 1s }))
   for second in 0..5 {
-    _ = keeper.spend([0], most, at(second * 1s))
+    _ = spend(edit keeper, [0], most, at(second * 1s))
     expect keeper.admit([0], most, at(second * 1s)) == :retry_at(at(second * 1s + 1s))
   }
 }
@@ -114,7 +111,7 @@ test "a key that's over its capacity has no room, and admits only a weight of 0"
   expect keeper.admit(ann, 1, at(20s)) == :retry_at(at(70s))
   expect keeper.admit(ann, 5, at(20s)) == :retry_at(at(80s))
   expect keeper.earliest_fit(ann, 0, at(20s)) == at(20s)
-  expect keeper.spend(ann, 0, at(20s)).at == at(20s)
+  expect spend(edit keeper, ann, 0, at(20s)).at == at(20s)
 }
 
 test "a key can be over its capacity by more than an Int holds" {
@@ -130,8 +127,8 @@ test "a key can be over its capacity by more than an Int holds" {
 
 test "a refund frees every limit, once" {
   var keeper = new_keeper()
-  first = keeper.spend(ann, 5, at(0s))
-  _ = keeper.spend(ann, 5, at(0s))
+  first = spend(edit keeper, ann, 5, at(0s))
+  _ = spend(edit keeper, ann, 5, at(0s))
   expect keeper.refund(first)
   expect not keeper.refund(first)
   expect ann.map(key => keeper.remaining(key, at(0s))) == [5, 20]
@@ -139,8 +136,8 @@ test "a refund frees every limit, once" {
 
 test "a refund can bring the quoted time forward" {
   var keeper = new_keeper()
-  _ = keeper.spend(ann, 5, at(0s))
-  second = keeper.spend(ann, 3, at(10s))
+  _ = spend(edit keeper, ann, 5, at(0s))
+  second = spend(edit keeper, ann, 3, at(10s))
   expect keeper.earliest_fit(ann, 8, at(20s)) == at(70s)
   expect keeper.refund(second)
   expect keeper.earliest_fit(ann, 8, at(20s)) == at(60s)
@@ -148,30 +145,30 @@ test "a refund can bring the quoted time forward" {
 
 test "a late refund frees only the limits that it still counts against" {
   var keeper = new_keeper()
-  early = keeper.spend(ann, 10, at(0s))
-  _ = keeper.spend(ann, 10, at(5m))
+  early = spend(edit keeper, ann, 10, at(0s))
+  _ = spend(edit keeper, ann, 10, at(5m))
   expect keeper.refund(early)
   expect ann.map(key => keeper.remaining(key, at(5m))) == [0, 15]
 }
 
 test "a receipt that has left all of its windows frees nothing" {
   var keeper = new_keeper()
-  early = keeper.spend(ann, 10, at(0s))
-  _ = keeper.spend(ann, 10, at(24h))
+  early = spend(edit keeper, ann, 10, at(0s))
+  _ = spend(edit keeper, ann, 10, at(24h))
   expect not keeper.refund(early)
   expect ann.map(key => keeper.remaining(key, at(24h))) == [0, 15]
 }
 
 test "another keeper's receipt doesn't refund a different admission that has its id" {
   var keeper = new_keeper(), other = new_keeper()
-  _ = keeper.spend(ann, 5, at(0s))
-  expect not keeper.refund(other.spend(ann, 5, at(1s)))
+  _ = spend(edit keeper, ann, 5, at(0s))
+  expect not keeper.refund(spend(edit other, ann, 5, at(1s)))
 }
 
 test "another keeper's receipt doesn't refund an admission that only differs in its keys" {
   var keeper = new_keeper(), other = new_keeper()
-  own = keeper.spend(bo, 10, at(0s))
-  foreign = other.spend(each(ann, [:everyone], bo + ann), 10, at(0s))
+  own = spend(edit keeper, bo, 10, at(0s))
+  foreign = spend(edit other, each(ann, [:everyone], bo + ann), 10, at(0s))
 
   // After a minute the accounts' logs are gone, so only the overall log can tell them apart.
   now = at(each(0s, 1m))
@@ -183,10 +180,10 @@ test "another keeper's receipt doesn't refund an admission that only differs in 
 
 test "a copy of a keeper honors the receipts from before it was made, and not later ones" {
   var keeper = new_keeper()
-  earlier = keeper.spend(ann, 1, at(0s))
+  earlier = spend(edit keeper, ann, 1, at(0s))
   var copied = copy keeper
-  later = keeper.spend(ann, 5, at(0s))
-  _ = copied.spend(bo, 5, at(0s))
+  later = spend(edit keeper, ann, 5, at(0s))
+  _ = spend(edit copied, bo, 5, at(0s))
   expect not copied.refund(later)
   expect copied.refund(earlier)
   expect copied.remaining(:everyone, at(0s)) == 20
@@ -194,9 +191,9 @@ test "a copy of a keeper honors the receipts from before it was made, and not la
 
 test "a receipt that's equal to one of the keeper's own is the same receipt, and is refunded once" {
   var keeper = new_keeper(), other = new_keeper()
-  own = keeper.spend(ann, 5, at(0s))
-  _ = keeper.spend(ann, 5, at(0s))
-  twin = other.spend(ann, 5, at(0s))
+  own = spend(edit keeper, ann, 5, at(0s))
+  _ = spend(edit keeper, ann, 5, at(0s))
+  twin = spend(edit other, ann, 5, at(0s))
   expect twin == own
   expect keeper.refund(twin) and not keeper.refund(own)
   expect ann.map(key => keeper.remaining(key, at(0s))) == [5, 20]
@@ -216,7 +213,8 @@ fn keeper_of_numbers() -> Keeper<Int> {
 test "keys that are used once don't pile up" {
   var keeper = keeper_of_numbers()
   for n in 0..20_000 {
-    _ = keeper.spend([2 * n, 2 * n + 1], 1, at(n * 10ms))  // So 200 keys are in their windows.
+    // So 200 keys are in their windows.
+    _ = spend(edit keeper, [2 * n, 2 * n + 1], 1, at(n * 10ms))
     expect keeper.key_count() <= 400
   }
 }
@@ -226,7 +224,7 @@ test "keys don't pile up, however many a request names" {
   var keeper = keeper_of_numbers()
   for n in 0..300 {
     // Ten requests are in their windows.
-    _ = keeper.spend(List.filled_by(width, index => n * width + index), 1, at(n * 100ms))
+    _ = spend(edit keeper, List.filled_by(width, index => n * width + index), 1, at(n * 100ms))
     expect keeper.key_count() <= 2 * 10 * width
   }
 }
@@ -234,7 +232,7 @@ test "keys don't pile up, however many a request names" {
 test "a busy key stores at most twice what's in its window" {
   var keeper = keeper_of_numbers()
   for n in 0..5000 {
-    _ = keeper.spend([0], 1, at(n * 10ms))
+    _ = spend(edit keeper, [0], 1, at(n * 10ms))
     expect keeper.stored_count() <= 200
   }
 }
@@ -244,33 +242,33 @@ test "keys that take turns being busy don't each keep their busiest log" {
   for turn in 0..40 {
     // Every key stays in use, and at most 2 * (40 + 200) charges are in their windows.
     now = at(turn * 600ms)
-    _ = keeper.spend(List.filled_by(40, key => key), 1, now)
-    for _ in 0..200 { _ = keeper.spend([turn], 1, now) }
+    _ = spend(edit keeper, List.filled_by(40, key => key), 1, now)
+    for _ in 0..200 { _ = spend(edit keeper, [turn], 1, now) }
     expect keeper.stored_count() <= 2 * 480
   }
 }
 
 test "refused, refunded and weightless requests don't pile up" {
   var keeper = keeper_of_numbers()
-  _ = keeper.spend([0], 999, at(0s))
+  _ = spend(edit keeper, [0], 999, at(0s))
   for n in 1..1000 {
     expect keeper.admit([n, 0], 2, at(0s)) is :retry_at(_)
-    expect keeper.refund(keeper.spend([n, 0], 1, at(0s)))
-    _ = keeper.spend([-n, 0], 0, at(0s))
+    expect keeper.refund(spend(edit keeper, [n, 0], 1, at(0s)))
+    _ = spend(edit keeper, [-n, 0], 0, at(0s))
     expect keeper.key_count() <= 2 and keeper.stored_count() <= 2
   }
 }
 
 test "a burst of keys is cleared by later admissions" {
   var keeper = keeper_of_numbers()
-  for n in 0..1000 { _ = keeper.spend([n], 1, at(0s)) }
-  for _ in 0..501 { _ = keeper.spend([0], 1, at(1s)) }
+  for n in 0..1000 { _ = spend(edit keeper, [n], 1, at(0s)) }
+  for _ in 0..501 { _ = spend(edit keeper, [0], 1, at(1s)) }
   expect keeper.key_count() == 1
 }
 
 test "a sweep forgets just the idle keys" {
   var keeper = keeper_of_numbers()
-  for n in 0..1000 { _ = keeper.spend([n], 1, at(n * 1ms)) }
+  for n in 0..1000 { _ = spend(edit keeper, [n], 1, at(n * 1ms)) }
   keeper.sweep(at(1900ms))
   expect keeper.key_count() == 99
   expect [900, 901].map(key => keeper.remaining(key, at(1900ms))) == [1000, 999]
@@ -278,9 +276,9 @@ test "a sweep forgets just the idle keys" {
 
 test "a key that's been forgotten can't be reopened by an earlier time or an old receipt" {
   var keeper = keeper_of_numbers()
-  first = keeper.spend([0], 1000, at(0s))
+  first = spend(edit keeper, [0], 1000, at(0s))
   keeper.sweep(at(1s))
-  expect keeper.spend([0], 1000, at(0s)).at == at(1s)
+  expect spend(edit keeper, [0], 1000, at(0s)).at == at(1s)
   expect not keeper.refund(first)
   expect keeper.admit([0], 1, at(0s)) == :retry_at(at(2s))
 }

@@ -1,7 +1,8 @@
 // Saves and restores a keeper that holds a million payments, and checks how long that takes.
 
 import bytes { Bytes }
-import quotas { Keeper, Limit, Lowering, Receipt }
+import quotas { Keeper, Limit, Lowering }
+import ../tests/helpers { spend }
 
 const payment_count = 1_000_000
 const card_count = 50_000
@@ -14,11 +15,6 @@ Cap is Bytes
 table limit_of(cap: Cap) -> Limit {
   :card(_) => Limit { capacity: 1_000_000_000, window: 1h }
   :all     => Limit { capacity: 1_000_000_000, window: 24h }
-}
-
-fn spend(edit keeper: Keeper<Cap>, keys: [Cap], weight: Int, now: Moment) -> Receipt<Cap> {
-  :admitted(receipt) = keeper.admit(keys, weight, now) else panic("these capacities refuse nothing")
-  receipt
 }
 
 fn check_restore(label: Str, original: Keeper<Cap>, keys: [Cap], restore: fn() -> Keeper<Cap>) {

@@ -1,6 +1,7 @@
 // Lowers, refunds and restores one request for 100,000 cards, and checks how long that takes.
 
 import quotas { Keeper, Limit, Lowering }
+import ../tests/helpers { spend }
 
 fn limit_of(_card: Text) -> Limit { Limit { capacity: 500, window: 1h } }
 
@@ -14,7 +15,7 @@ fn main() {
   start = Clock.monotonic()
   cards = List.filled_by(100_000, n => "card {n}")
   var keeper = Keeper<Text>.new(limit_of)
-  :admitted(receipt) = keeper.admit(cards, 100, Clock.now()) else panic("there's room")
+  receipt = spend(edit keeper, cards, 100, Clock.now())
   save = keeper.save()
   if keeper.lower(receipt, 40) != 60 { panic("lowering should give back 60") }
   if not keeper.refund(receipt) { panic("there's weight left to refund") }

@@ -3,6 +3,7 @@
 
 import quotas { Keeper, Limit, Lowering, Receipt }
 import random
+import ./helpers { at, spend }
 
 type Key = Int where 0 <= it < 6
 
@@ -20,7 +21,7 @@ fn limit_of(key: Key, limits: Limits) -> Limit {
   Limit { capacity: limits.capacities[key], window: limits.windows[key] * 1us }
 }
 
-fn moment(time: Int) -> Moment { Moment.epoch() + time * 1us }
+fn moment(time: Int) -> Moment { at(time * 1us) }
 
 data Admission {
   id: Int,
@@ -192,8 +193,7 @@ fn Trial.request(edit self, keys: [Key], weight: SmallWeight) {
       // Another keeper gives the same number, time and weight to a request for just some of the
       // keys.
       if not keys.is_empty() {
-        :admitted(foreign) =
-          rival.admit(keys[1..], weight, moment(@now)) else panic("fewer keys fit")
+        foreign = spend(edit rival, keys[1..], weight, moment(@now))
         expect foreign != receipt and @keeper.lower(foreign, 1) == 0 and not @keeper.refund(foreign)
       }
     }

@@ -2,6 +2,7 @@
 
 import bytes { Bytes }
 import quotas { Keeper, Limit, Receipt, Weight }
+import ./helpers { spend }
 
 pub type Cap = card(Text) | all
 
@@ -22,17 +23,11 @@ pub fn limit_of(cap: Cap, caps: Caps) -> Limit {
 pub fn new_keeper() -> Keeper<Cap> { Keeper.new(limit_of(_, Caps {})) }
 
 // A time of day. The hours go on past 24 for later days.
-pub fn at(hour: Int, minute: Int) -> Moment {
+pub fn clock_time(hour: Int, minute: Int) -> Moment {
   Moment.from_seconds(1_767_225_600) + hour * 1h + minute * 1m
 }
 
 pub fn keys_of(card: Str) -> List<Cap> { [:card(card), :all] }
-
-// Admits a request that has to fit.
-pub fn spend(edit keeper: Keeper<Cap>, keys: [Cap], weight: Weight, now: Moment) -> Receipt<Cap> {
-  :admitted(receipt) = keeper.admit(keys, weight, now) else panic("the request was refused")
-  receipt
-}
 
 pub fn pay(edit keeper: Keeper<Cap>, card: Str, weight: Weight, now: Moment) -> Receipt<Cap> {
   spend(edit keeper, keys_of(card), weight, now)

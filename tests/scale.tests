@@ -1,19 +1,18 @@
 // Each of these takes well under a second. If a call's cost grew with all that's stored, it would
 // take minutes, and run out of time. test/javascript.sh runs them as JavaScript too.
 
-import quotas { Keeper, Limit, Receipt, Weight }
+import quotas { Keeper, Limit, Weight }
 import random
+import ./helpers { at, spend }
 
 const count = 100_000
 
 fn limit_of(_key: Text) -> Limit { Limit { capacity: count, window: 1s } }
 
-fn at(since_epoch: Duration) -> Moment { Moment.epoch() + since_epoch }
-
 test "one request can name very many keys, and be refunded" {
   var keeper = Keeper<Text>.new(limit_of)
   keys = List.filled_by(count, n => "{n}")
-  :admitted(receipt) = keeper.admit(keys, 1, at(0s)) else panic("there's room")
+  receipt = spend(edit keeper, keys, 1, at(0s))
   expect keeper.admit(keys + ["other"], 1, at(0s)) is :admitted(_)
   expect keeper.refund(receipt)
   expect keys.all(key => keeper.remaining(key, at(0s)) == count - 1)
@@ -29,11 +28,7 @@ test "admissions stay quick among many busy keys, and after a larger burst has g
 
 test "a full log stays quick to refuse from, refund from and refill" {
   var keeper = Keeper<Text>.new(limit_of)
-  receipts = List.filled_by(count, n => {
-    :admitted(receipt) = keeper.admit(["all"], 1, at(n * 1us)) else panic("there's room")
-    receipt
-  })
-
+  receipts = List.filled_by(count, n => spend(edit keeper, ["all"], 1, at(n * 1us)))
   for receipt in receipts {
     expect keeper.admit(["all"], 1, at(500ms)) == :retry_at(receipt.at + 1s)
     expect keeper.refund(receipt)
@@ -46,10 +41,7 @@ fn daily_limit(_key: Text) -> Limit { Limit { capacity: 10_000_000, window: 24h 
 test "each of very many admissions can be lowered twice, in any order" {
   set_time_limit(10s)
   var keeper = Keeper<Text>.new(daily_limit), rng = random.new(1)
-  var receipts = List.filled_by(200_000, n => {
-    Request { keys: ["all"], weight: 10, now: n * 1ms }.admit_to(edit keeper)
-  })
-
+  var receipts = List.filled_by(200_000, n => spend(edit keeper, ["all"], 10, at(n * 1ms)))
   for final_weight in [7, 4] {
     rng.shuffle(edit receipts)
     for receipt in receipts { expect keeper.lower(receipt, final_weight) == 3 }
@@ -62,7 +54,7 @@ test "a request for very many keys is quick to lower, before and after a restart
   distinct_count = each(1, count)
   keys = List.filled_by(count, n => "{n % distinct_count}")
   var keeper = Keeper<Text>.new(limit_of)
-  receipt = Request { keys, weight: 10 }.admit_to(edit keeper)
+  receipt = spend(edit keeper, keys, 10, at(0s))
   expect keeper.lower(receipt, 7) == 3
 
   keeper = Keeper.restore(keeper.save(), limit_of, [], [])
@@ -74,16 +66,11 @@ test "another keeper's receipt for very many keys is quick to refuse" {
   var keeper = Keeper<Text>.new(limit_of), other = Keeper<Text>.new(limit_of)
   keys = List.filled_by(2 * count, n => "{n}")
   expect keeper.admit(keys + ["mine"], 1, at(0s)) is :admitted(_)
-  :admitted(foreign) = other.admit(keys + ["theirs"], 1, at(0s)) else panic("there's room")
+  foreign = spend(edit other, keys + ["theirs"], 1, at(0s))
   expect not keeper.refund(foreign)
 }
 
-type Request { keys: List<Text>, weight: Weight = 1, now: Duration = 0s }
-
-fn Request.admit_to(self, edit keeper: Keeper<Text>) -> Receipt<Text> {
-  :admitted(receipt) = keeper.admit(@keys, @weight, at(@now)) else panic("there's room")
-  receipt
-}
+type Request { keys: List<Text>, weight: Weight = 1, now: Moment = at(0s) }
 
 test "any receipt is settled in time that follows its keys, whichever keeper made it" {
   distinct_count = each(1, 2 * count)
@@ -95,12 +82,12 @@ test "any receipt is settled in time that follows its keys, whichever keeper mad
     2 => offered.keys[2 * count - 1] = "other"
     3 => offered.keys.push("other")
     4 => offered.weight = 2
-    else => offered.now = 1us
+    else => offered.now = at(1us)
   }
 
   var keeper = Keeper<Text>.new(limit_of), other = Keeper<Text>.new(limit_of)
-  own = request.admit_to(edit keeper)
-  foreign = offered.admit_to(edit other)
+  own = spend(edit keeper, request.keys, request.weight, request.now)
+  foreign = spend(edit other, offered.keys, offered.weight, offered.now)
 
   // The admission is refunded once, by the first receipt that's equal to its own.
   expect keeper.refund(foreign) == (offered == request)
@@ -112,7 +99,7 @@ test "a request for very many keys is saved once, and is quick to restore and re
   var keeper = Keeper<Text>.new(limit_of)
   first_save = keeper.save()
   keys = List.filled_by(count, n => "{n}")
-  receipt = Request { keys }.admit_to(edit keeper)
+  receipt = spend(edit keeper, keys, 1, at(0s))
   expect keeper.save().size < receipt.to_bytes().size + 100
 
   var restored =

@@ -3,7 +3,8 @@
 import bytes { Bytes }
 import codec
 import quotas { Damaged, Keeper, Limit, Receipt, Weight }
-import ./payments { Cap, Caps, at, limit_of, new_keeper, pay, spend }
+import ./helpers { spend }
+import ./payments { Cap, Caps, clock_time, limit_of, new_keeper, pay }
 
 // Every shorter start of the bytes, every change to one byte, and every byte that could be added.
 fn damaged_copies(stored: [u8]) -> List<List<u8>> {
@@ -22,8 +23,8 @@ fn damaged_copies(stored: [u8]) -> List<List<u8>> {
 
 fn ann_and_bo() -> (Keeper<Cap>, Receipt<Cap>) {
   var keeper = new_keeper()
-  _ = pay(edit keeper, "ann", 300, at(12, 0))
-  bo = pay(edit keeper, "bo", 450, at(12, 5))
+  _ = pay(edit keeper, "ann", 300, clock_time(12, 0))
+  bo = pay(edit keeper, "bo", 450, clock_time(12, 5))
   (keeper, bo)
 }
 
@@ -88,11 +89,11 @@ test "a receipt that the first release wrote can still be read" {
 
 test "a save that the first release wrote can still be read" {
   var keeper = restore(codec.from_hex(first_save) else panic("it's hex"))
-  expect keeper.clock == at(12, 5)
-  expect [Cap.card("ann"), :card("bo"), :all].map(key => keeper.remaining(key, at(12, 5)))
+  expect keeper.clock == clock_time(12, 5)
+  expect [Cap.card("ann"), :card("bo"), :all].map(key => keeper.remaining(key, clock_time(12, 5)))
     == [200, 50, 450]
   expect keeper.refund(ann_and_bo().1)
-  expect pay(edit keeper, "cy", 1, at(12, 5)).id == 2
+  expect pay(edit keeper, "cy", 1, clock_time(12, 5)).id == 2
 }
 
 test "a save with no lowered admission is written as the first release wrote it" {
@@ -107,7 +108,7 @@ const first_lowered_save = "51575331550000000000000083f91a0b3c07631e0093ed665247
 
 test "a save that the first release with lowering wrote can still be read" {
   var keeper = restore(codec.from_hex(first_lowered_save) else panic("it's hex"))
-  expect [Cap.card("ann"), :card("bo"), :all].map(key => keeper.remaining(key, at(12, 5)))
+  expect [Cap.card("ann"), :card("bo"), :all].map(key => keeper.remaining(key, clock_time(12, 5)))
     == [200, 380, 780]
   expect keeper.lower(ann_and_bo().1, 0) == 120
 }
@@ -126,10 +127,10 @@ fn limit_of_handle(_handle: Handle) -> Limit { Limit { capacity: 1, window: 1h }
 test "keys that can't be written as bytes work for everything else" {
   var keeper = Keeper<Handle>.new(limit_of_handle)
   handle = Handle { number: 7 }
-  :admitted(receipt) = keeper.admit([handle], 1, at(12, 0)) else panic("there's room")
-  expect keeper.earliest_fit([handle], 1, at(12, 0)) == at(13, 0)
-  expect keeper.refund(receipt) and keeper.remaining(handle, at(12, 0)) == 1
-  keeper.sweep(at(12, 0))
+  receipt = spend(edit keeper, [handle], 1, clock_time(12, 0))
+  expect keeper.earliest_fit([handle], 1, clock_time(12, 0)) == clock_time(13, 0)
+  expect keeper.refund(receipt) and keeper.remaining(handle, clock_time(12, 0)) == 1
+  keeper.sweep(clock_time(12, 0))
   expect keeper.key_count() == 0
 }
 
@@ -148,11 +149,10 @@ fn limit_of_account(_key: Account) -> Limit { Limit { capacity: 5, window: 1h } 
 
 test "stored keys are upgraded when their type has a new version" {
   var before = Keeper<OldAccount>.new(limit_of_old_account)
-  :admitted(receipt) =
-    before.admit([OldAccount { number: 7 }], 2, at(12, 0)) else panic("there's room")
+  receipt = spend(edit before, [OldAccount { number: 7 }], 2, clock_time(12, 0))
 
   var keeper = Keeper<Account>.restore(before.save(), limit_of_account, [], [])
-  expect keeper.remaining(Account { name: "account 7" }, at(12, 0)) == 3
+  expect keeper.remaining(Account { name: "account 7" }, clock_time(12, 0)) == 3
   expect Keeper<Account>.restore(keeper.save(), limit_of_account, [], []).save() == keeper.save()
   expect keeper.refund(Receipt<Account>.from_bytes(receipt.to_bytes()))
 }
