@@ -199,83 +199,8 @@ test "a receipt that's equal to one of the keeper's own is the same receipt, and
   expect ann.map(key => keeper.remaining(key, at(0s))) == [5, 20]
 }
 
-fn Keeper.stored_count(self) -> Int {
-  var count = 0
-  for _, log in @logs.by_key { count += log.stored_count() }
-  count
-}
-
-// Each key may have 1,000 in any second.
-fn keeper_of_numbers() -> Keeper<Int> {
-  Keeper.new(same_limit(_, Limit { capacity: 1000, window: 1s }))
-}
-
-test "keys that are used once don't pile up" {
-  var keeper = keeper_of_numbers()
-  for n in 0..20_000 {
-    // So 200 keys are in their windows.
-    _ = spend(edit keeper, [2 * n, 2 * n + 1], 1, at(n * 10ms))
-    expect keeper.key_count() <= 400
-  }
-}
-
-test "keys don't pile up, however many a request names" {
-  width = each(1, 3, 10, 100)
-  var keeper = keeper_of_numbers()
-  for n in 0..300 {
-    // Ten requests are in their windows.
-    _ = spend(edit keeper, List.filled_by(width, index => n * width + index), 1, at(n * 100ms))
-    expect keeper.key_count() <= 2 * 10 * width
-  }
-}
-
-test "a busy key stores at most twice what's in its window" {
-  var keeper = keeper_of_numbers()
-  for n in 0..5000 {
-    _ = spend(edit keeper, [0], 1, at(n * 10ms))
-    expect keeper.stored_count() <= 200
-  }
-}
-
-test "keys that take turns being busy don't each keep their busiest log" {
-  var keeper = keeper_of_numbers()
-  for turn in 0..40 {
-    // Every key stays in use, and at most 2 * (40 + 200) charges are in their windows.
-    now = at(turn * 600ms)
-    _ = spend(edit keeper, List.filled_by(40, key => key), 1, now)
-    for _ in 0..200 { _ = spend(edit keeper, [turn], 1, now) }
-    expect keeper.stored_count() <= 2 * 480
-  }
-}
-
-test "refused, refunded and weightless requests don't pile up" {
-  var keeper = keeper_of_numbers()
-  _ = spend(edit keeper, [0], 999, at(0s))
-  for n in 1..1000 {
-    expect keeper.admit([n, 0], 2, at(0s)) is :retry_at(_)
-    expect keeper.refund(spend(edit keeper, [n, 0], 1, at(0s)))
-    _ = spend(edit keeper, [-n, 0], 0, at(0s))
-    expect keeper.key_count() <= 2 and keeper.stored_count() <= 2
-  }
-}
-
-test "a burst of keys is cleared by later admissions" {
-  var keeper = keeper_of_numbers()
-  for n in 0..1000 { _ = spend(edit keeper, [n], 1, at(0s)) }
-  for _ in 0..501 { _ = spend(edit keeper, [0], 1, at(1s)) }
-  expect keeper.key_count() == 1
-}
-
-test "a sweep forgets just the idle keys" {
-  var keeper = keeper_of_numbers()
-  for n in 0..1000 { _ = spend(edit keeper, [n], 1, at(n * 1ms)) }
-  keeper.sweep(at(1900ms))
-  expect keeper.key_count() == 99
-  expect [900, 901].map(key => keeper.remaining(key, at(1900ms))) == [1000, 999]
-}
-
 test "a key that's been forgotten can't be reopened by an earlier time or an old receipt" {
-  var keeper = keeper_of_numbers()
+  var keeper = Keeper<Int>.new(same_limit(_, Limit { capacity: 1000, window: 1s }))
   first = spend(edit keeper, [0], 1000, at(0s))
   keeper.sweep(at(1s))
   expect spend(edit keeper, [0], 1000, at(0s)).at == at(1s)

@@ -1,6 +1,6 @@
 // What moves a keeper's clock, and what doesn't.
 
-import ./payments { clock_time, keys_of, new_keeper, pay }
+import ./payment_helpers { clock_time, keys_of, new_keeper, pay }
 
 test "asking about a later time doesn't move the clock" {
   var keeper = new_keeper()

@@ -2,7 +2,7 @@
 
 import quotas { Keeper, Limit }
 import ./helpers { spend }
-import ./payments { Cap, Caps, clock_time, keys_of, limit_of, new_keeper, pay }
+import ./payment_helpers { Cap, Caps, clock_time, keys_of, limit_of, new_keeper, pay }
 
 // Returns the room on Ann's card, and on all cards together.
 fn room(keeper: Keeper<Cap>, now: Moment) -> List<Int> {

@@ -2,7 +2,7 @@
 
 import quotas { Conflict, Damaged, Keeper, Limit, Lowering, Receipt, Weight }
 import ./helpers { spend }
-import ./payments { Cap, Caps, clock_time, keys_of, limit_of, new_keeper, pay }
+import ./payment_helpers { Cap, Caps, clock_time, keys_of, limit_of, new_keeper, pay }
 
 fn restart(keeper: Keeper<Cap>, caps: Caps = Caps {}) -> Keeper<Cap> {
   Keeper.restore(keeper.save(), limit_of(_, caps), [], [])

@@ -1,4 +1,4 @@
-// The limits and helpers that the tests of restarts and of lowering share.
+// Cards with spending caps, for the tests that are written in terms of payments.
 
 import bytes { Bytes }
 import quotas { Keeper, Limit, Receipt, Weight }

@@ -4,7 +4,7 @@ import bytes { Bytes }
 import codec
 import quotas { Damaged, Keeper, Limit, Receipt, Weight }
 import ./helpers { spend }
-import ./payments { Cap, Caps, clock_time, limit_of, new_keeper, pay }
+import ./payment_helpers { Cap, Caps, clock_time, limit_of, new_keeper, pay }
 
 // Every shorter start of the bytes, every change to one byte, and every byte that could be added.
 fn damaged_copies(stored: [u8]) -> List<List<u8>> {

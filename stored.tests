@@ -1,4 +1,7 @@
-// Bytes that have a good checksum, but that no keeper wrote.
+// Forged bytes, which have a good checksum but which no keeper wrote. Making them takes the private
+// layout in stored.stet. tests/saved_bytes.tests has the bytes that a user could come by.
+
+import ./tests/helpers { at }
 
 fn receipt_numbered(id: Int) -> Receipt<Int> {
   Receipt { id, keys: [1], weight: 1, at: Moment.epoch() }
@@ -24,14 +27,15 @@ data LooseReceipts is Bytes { entries: List<LooseEntry>, keys: List<u8> }
 
 test "a receipt is read just if its weight and time are in range" {
   weight = each(-1, 0, Int.max_value())
-  at = each(Int.min_value(), -(1 << 59) - 1, -(1 << 59), 1 << 59, (1 << 59) + 1, Int.max_value())
+  micros =
+    each(Int.min_value(), -(1 << 59) - 1, -(1 << 59), 1 << 59, (1 << 59) + 1, Int.max_value())
   keys = packed_copies(1).keys
   stored = envelope.wrap(:receipt, bytes.encode(LooseReceipts {
-    entries: [LooseEntry { id: 0, weight, at }],
+    entries: [LooseEntry { id: 0, weight, at: micros }],
     keys,
   }))
 
-  if weight >= 0 and Moment.checked_from_micros(at) is some(time) {
+  if weight >= 0 and Moment.checked_from_micros(micros) is some(time) {
     expect Receipt<Int>.from_bytes(stored) == Receipt { id: 0, keys: [1], weight, at: time }
   } else {
     expect Receipt<Int>.from_bytes(stored) fails Damaged {}
@@ -56,15 +60,13 @@ test "a stored receipt has just one entry, and one list of keys" {
 
 fn limit_of(_key: Int) -> Limit { Limit { capacity: 3, window: 1h } }
 
-fn second(count: Int) -> Moment { Moment.epoch() + count * 1s }
-
-// Restores a save whose admissions have these numbers and times.
+// Restores a save whose admissions have these numbers and times, which are in seconds.
 fn restore_forged(clock: Int, next_id: Int, admissions: [(Int, Int)]) -> Keeper<Int> {
   snapshot = Snapshot {
-    clock: second(clock),
+    clock: at(clock * 1s),
     next_id,
     admissions: admissions.map(((id, time)) => {
-      Admission.in_full(Receipt { ..receipt_numbered(id), at: second(time) })
+      Admission.in_full(Receipt { ..receipt_numbered(id), at: at(time * 1s) })
     }),
   }
 
@@ -72,7 +74,7 @@ fn restore_forged(clock: Int, next_id: Int, admissions: [(Int, Int)]) -> Keeper<
 }
 
 test "a save whose numbers or times are out of order is damaged" {
-  expect restore_forged(5, 2, [(0, 5), (1, 5)]).remaining(1, second(5)) == 1
+  expect restore_forged(5, 2, [(0, 5), (1, 5)]).remaining(1, at(5s)) == 1
   expect restore_forged(5, 2, [(1, 5), (0, 5)]) fails Damaged {}
   expect restore_forged(5, 2, [(1, 5), (1, 5)]) fails Damaged {}
   expect restore_forged(5, 2, [(0, 5), (1, 4)]) fails Damaged {}
@@ -84,14 +86,14 @@ test "a save whose numbers or times are out of order is damaged" {
 // Restores a save that has one admission of 3, and these weights.
 fn restore_lowered(weights: [Weight]) -> Keeper<Int> {
   admissions = pack([Admission.in_full(Receipt { ..receipt_numbered(0), weight: 3 })])
-  var contents = bytes.encode(PackedSnapshot { clock: second(0), next_id: 1, admissions })
+  var contents = bytes.encode(PackedSnapshot { clock: at(0s), next_id: 1, admissions })
   bytes.encode_to(PackedWeights { weights }, edit contents)
   Keeper.restore(envelope.wrap(:save, contents), limit_of, [], [])
 }
 
 test "a save is damaged unless each admission has one weight that a lowering could leave" {
   for weight in 1..=3 {
-    expect restore_lowered([weight]).remaining(1, second(0)) == 3 - weight
+    expect restore_lowered([weight]).remaining(1, at(0s)) == 3 - weight
   }
 
   expect restore_lowered([each(0, 4, Int.max_value())]) fails Damaged {}
@@ -102,14 +104,14 @@ test "a save is damaged unless each admission has one weight that a lowering cou
 test "a saved admission with no weight or no keys is ignored" {
   receipt =
     each(Receipt { ..receipt_numbered(0), weight: 0 }, Receipt { ..receipt_numbered(0), keys: [] })
-  snapshot = Snapshot { clock: second(0), next_id: 1, admissions: [Admission.in_full(receipt)] }
+  snapshot = Snapshot { clock: at(0s), next_id: 1, admissions: [Admission.in_full(receipt)] }
 
   expect Keeper<Int>.restore(snapshot.to_bytes(), limit_of, [], []).key_count() == 0
 }
 
 test "a save can't leave a keeper without numbers" {
   expect restore_forged(0, each(-1, number_limit + 1, Int.max_value()), []) fails Damaged {}
-  expect restore_forged(0, number_limit, []).admit([1], 1, second(0)) is :admitted(_)
+  expect restore_forged(0, number_limit, []).admit([1], 1, at(0s)) is :admitted(_)
 }
 
 test "no change to a save's contents causes a panic, even with a good checksum" {
@@ -123,7 +125,7 @@ test "no change to a save's contents causes a panic, even with a good checksum" 
         continue
       }
 
-      expect keeper.admit([1], 0, second(0)) is :admitted(_)
+      expect keeper.admit([1], 0, at(0s)) is :admitted(_)
       expect Keeper<Int>.restore(keeper.save(), limit_of, [], []).save() == keeper.save()
     }
   }
