@@ -3,13 +3,109 @@ import sim
 import system { FakeDisk, FakeLog, FakeStdout }
 import tasks
 
-with Fs, Disk, FileInfo, FileControl = FakeDisk.new(), Log = FakeLog.new()
+with Fs, Disk, FileInfo, FileControl = FakeDisk.new(),
+  Console = FakeStdout.new(),
+  Log = FakeLog.new()
+
+// `Disk.restart(seed)` is a power cut, and its seed picks which unsynced changes survive. With this
+// one none do. A test tries as many seeds as its other choices leave time for.
+const seed_that_loses_all = 0
+const seeds_per_failed_step = 4
+const seeds_per_crash = 9
+const seeds_per_first_start = 20
+
+// The writes, syncs and other changes that a first start makes to the disk.
+const first_start_changes = 15
+
+// No step makes this many file operations.
+const step_operation_limit = 60
+
+// Returns the lines that `work` prints.
+fn printed_by<E>(work: fn() fails E) -> List<Text> fails E {
+  before = Console.out.size
+  work()
+  Console.out[before..].utf8_lossy().lines().map(line => copy line)
+}
 
 fn printed_by_a_run() -> List<Text> {
-  var stdout = FakeStdout.new()
-  with Console = edit stdout { expect main() == 0 }
-  stdout.out.utf8_lossy().lines().map(line => copy line)
+  printed_by(() => { expect main() == 0 })
 }
+
+fn expect_a_run_to_stop() {
+  files = copy Fs.files
+  names = io.list_names(".")
+  expect printed_by(() => { expect main() == 1 }).is_empty()
+  expect Fs.files == files and io.list_names(".") == names
+}
+
+// Returns the room that this card has, and that all cards have.
+fn room(keeper: Keeper<Cap>, card: Str) -> (Int, Int) {
+  (keeper.remaining(:card(card), Clock.now()), keeper.remaining(:all_cards, Clock.now()))
+}
+
+fn room_after(spent: Int) -> (Int, Int) { (500 - spent, 1200 - spent) }
+
+// The first half of main.
+fn pay_and_save() {
+  var keeper = start()
+  _ = pay(edit keeper, "ann", 300)
+  io.save("save", keeper.save())
+  _ = pay(edit keeper, "bo", 450)
+}
+
+// Starts, and then refunds or settles payment 0.
+fn give_back(is_refund: Bool) {
+  var keeper = start()
+  if is_refund { refund(edit keeper, 0) } else { settle(edit keeper, 0, 40) }
+}
+
+// What each step prints once Cy has paid $100, and how much he has then spent.
+table Step   | output: Str               | spent: Int {
+  payment    | "charging cy $50"         | 150
+  refund     | "$100 may be spent again" | 0
+  settlement | "$60 may be spent again"  | 40
+  save       | ""                        | 100
+}
+
+fn Step.run(self, edit keeper: Keeper<Cap>) {
+  match self {
+    :payment => _ = pay(edit keeper, "cy", 50)
+    :refund => refund(edit keeper, 0)
+    :settlement => settle(edit keeper, 0, 40)
+    :save => io.save("save", keeper.save())
+  }
+}
+
+// Fails each of the step's file operations in turn, and returns whether the step failed.
+fn Step.fails_on_a_bad_disk(self, edit keeper: Keeper<Cap>) -> Bool {
+  operation = each(0..=step_operation_limit)
+  Fs.failing_calls = [operation]
+  var has_failed = false
+  @run(edit keeper) catch _ { has_failed = true }
+
+  // So none was left out.
+  if operation == step_operation_limit { expect not Fs.failing_calls.is_empty() }
+  Fs.failing_calls = []
+  has_failed
+}
+
+// What becomes of one of the example's files or folders.
+type Fate = kept | lost | broken_link
+
+// Lets tasks share a keeper.
+type Gate { keeper: Keeper<Cap> }
+
+fn Gate.lower(edit self, receipt: Receipt<Cap>, dollars: Weight) -> Weight {
+  @keeper.lower(receipt, dollars)
+}
+
+shared port SharedGate = Gate { lower }
+
+// What a hold of $100 is settled for, which may be more than it.
+type Sale = Int where 0 <= it <= 120
+type Sales = List<Sale> where it.size <= 4
+
+// Restarting.
 
 test "a second run remembers Ann's payment, Bo's refund and Cy's settlement" {
   bo_and_cy: List<Text> = [
@@ -24,17 +120,6 @@ test "a second run remembers Ann's payment, Bo's refund and Cy's settlement" {
   expect start().remaining(:card("cy"), Clock.now()) == 420
 }
 
-test "refunding a settled payment after a restart gives back only what was left" {
-  _ = printed_by_a_run()
-  var keeper = start(), stdout = FakeStdout.new()
-  with Console = edit stdout {
-    settle(edit keeper, 2, 40)
-    refund(edit keeper, 2)
-  }
-
-  expect stdout.out.utf8_lossy() == "$40 may be spent again\n"
-}
-
 test "a run that only saved as it started is made up for by its receipts" {
   _ = start()
   first_save = io.read("save")
@@ -42,6 +127,54 @@ test "a run that only saved as it started is made up for by its receipts" {
   io.save("save", first_save)
   expect start().remaining(:all_cards, Clock.now()) == 860
 }
+
+// Settling and refunding.
+
+test "refunding a settled payment after a restart gives back only what was left" {
+  _ = printed_by_a_run()
+  var keeper = start()
+  expect printed_by(() => settle(edit keeper, 2, 40)).is_empty()
+  expect printed_by(() => refund(edit keeper, 2)) == ["$40 may be spent again"]
+}
+
+test "a restart goes by the lower of two settlements, though the higher was stored last" {
+  var keeper = start()
+  expect pay(edit keeper, "cy", 100) == 0
+  expect keeper.lower(receipt_for(0), 60) == 40
+  expect keeper.lower(receipt_for(0), 40) == 20
+  store_settlement(0, 40)
+  store_settlement(0, 60)
+
+  keeper = start()
+  expect room(keeper, "cy") == (460, 1160)
+  expect printed_by(() => refund(edit keeper, 0)) == ["$40 may be spent again"]
+}
+
+test "settling for more than the hold gives nothing back, and it can still be settled for less" {
+  var keeper = start()
+  expect pay(edit keeper, "bo", 100) == 0
+  expect printed_by(() => settle(edit keeper, 0, 150)).is_empty()
+
+  keeper = start()
+  expect room(keeper, "bo") == (400, 1100)
+  expect printed_by(() => settle(edit keeper, 0, 70)) == ["$30 may be spent again"]
+  expect room(start(), "bo") == (430, 1130)
+}
+
+test "settling a refunded payment gives nothing back, and a number that nobody has is refused" {
+  var keeper = start()
+  expect pay(edit keeper, "cy", 100) == 0
+  refund(edit keeper, 0)
+  expect printed_by(() => settle(edit keeper, 0, 40)).is_empty()
+
+  files = copy Fs.files
+  expect refund(edit keeper, 7) fails io.Error { .. }
+  expect settle(edit keeper, 7, 40) fails io.Error { .. }
+  expect Fs.files == files
+  expect room(start(), "cy") == (500, 1200)
+}
+
+// Damaged and lost files.
 
 test "a damaged save stops the program" {
   io.save("save", "something else")
@@ -53,82 +186,6 @@ test "a final weight that can't be read stops the program" {
   io.save("lowered/2", each("", "-40"))
   expect store_settlement(2, 60) fails quotas.Damaged {}
   expect start() fails quotas.Damaged {}
-}
-
-test "crashes never let Ann be charged twice in an hour" {
-  var stdout = FakeStdout.new()
-  with Console = edit stdout {
-    // A clock that jumps looks just like an hour passing, after which she may pay again.
-    simulate(except: [:clock_jump], () => sim.with_crashes(() => { _ = main() }))
-    Disk.restart(Sim.below(9))
-    expect main() == 0
-  }
-
-  expect stdout.out.utf8_lossy().count("charging ann") <= 1
-}
-
-// Main is too long for that test to try every fault, so the next two try them on its parts.
-test "crashes while paying and saving never let Ann be charged twice" {
-  var stdout = FakeStdout.new()
-  with Console = edit stdout {
-    simulate(except: [:clock_jump], () => sim.with_crashes(() => {
-      pay_and_save() catch _ {}
-    }))
-
-    Disk.restart(Sim.below(9))
-    pay_and_save()
-  }
-
-  expect stdout.out.utf8_lossy().count("charging ann") <= 1
-}
-
-fn pay_and_save() {
-  var keeper = start()
-  _ = pay(edit keeper, "ann", 300)
-  io.save("save", keeper.save())
-  _ = pay(edit keeper, "bo", 450)
-}
-
-test "crashes never let a refund or a settlement be given twice" {
-  var keeper = start(), stdout = FakeStdout.new()
-  is_refund = each(false, true)
-  with Console = edit stdout {
-    expect pay(edit keeper, "cy", 100) == 0
-    simulate(() => sim.with_crashes(() => {
-      give_back(is_refund) catch _ {}
-    }))
-
-    Disk.restart(Sim.below(9))
-    give_back(is_refund)
-  }
-
-  expect stdout.out.utf8_lossy().count("may be spent again") <= 1
-}
-
-fn give_back(is_refund: Bool) {
-  var keeper = start()
-  if is_refund { refund(edit keeper, 0) } else { settle(edit keeper, 0, 40) }
-}
-
-// Returns the room that this card has, and that all cards have.
-fn room(keeper: Keeper<Cap>, card: Str) -> (Int, Int) {
-  (keeper.remaining(:card(card), Clock.now()), keeper.remaining(:all_cards, Clock.now()))
-}
-
-test "two runs that start together charge Ann once between them" {
-  var stdout = FakeStdout.new()
-  with Console = edit stdout { expect tasks.map_index(2, _ => main()) == [0, 0] }
-  expect stdout.out.utf8_lossy().count("charging ann") == 1
-  expect io.list_names("paid") == ["0", "1", "2", "3", "4"]
-  expect room(start(), "ann") == (200, 820) and room(start(), "cy") == (420, 820)
-}
-
-fn expect_a_run_to_stop() {
-  files = copy Fs.files
-  names = io.list_names(".")
-  var stdout = FakeStdout.new()
-  with Console = edit stdout { expect main() == 1 }
-  expect stdout.out.is_empty() and Fs.files == files and io.list_names(".") == names
 }
 
 test "a lost save stops each run until it's put back" {
@@ -159,8 +216,6 @@ test "a save that's a link into a missing folder stops the program" {
   expect_a_run_to_stop()
 }
 
-type Fate = kept | lost | broken_link
-
 test "whatever else is lost with the save, it's only a first run if nothing is left" {
   first_output = printed_by_a_run()
   var is_anything_left = false
@@ -174,60 +229,6 @@ test "whatever else is lost with the save, it's only a first run if nothing is l
   if is_anything_left { expect_a_run_to_stop() } else { expect printed_by_a_run() == first_output }
 }
 
-// The second start finds whatever the first hadn't synced, which the power cut can still take away.
-test "a first start can be cut off anywhere, and the next lose power, and a third still works" {
-  Fs.failing_changes = [each(0..14)]
-  _ = start() catch _ {}
-  Fs.failing_changes = []
-  Disk.power_loss_after = each(0..14)
-  _ = start() catch _ {}
-  Disk.restart(each(0..20))
-  expect room(start(), "ann") == (500, 1200)
-}
-
-fn printed_by<E>(work: fn() fails E) -> Text fails E {
-  before = Console.print.calls.size
-  work()
-  Console.print.calls[before..].map(call => call.args.t).join("\n")
-}
-
-test "a restart goes by the lower of two settlements, though the higher was stored last" {
-  var keeper = start()
-  expect pay(edit keeper, "cy", 100) == 0
-  expect keeper.lower(receipt_for(0), 60) == 40
-  expect keeper.lower(receipt_for(0), 40) == 20
-  store_settlement(0, 40)
-  store_settlement(0, 60)
-
-  keeper = start()
-  expect room(keeper, "cy") == (460, 1160)
-  expect printed_by(() => refund(edit keeper, 0)) == "$40 may be spent again"
-}
-
-test "settling for more than the hold gives nothing back, and it can still be settled for less" {
-  var keeper = start()
-  expect pay(edit keeper, "bo", 100) == 0
-  expect printed_by(() => settle(edit keeper, 0, 150)) == ""
-
-  keeper = start()
-  expect room(keeper, "bo") == (400, 1100)
-  expect printed_by(() => settle(edit keeper, 0, 70)) == "$30 may be spent again"
-  expect room(start(), "bo") == (430, 1130)
-}
-
-test "settling a refunded payment gives nothing back, and a number that nobody has is refused" {
-  var keeper = start()
-  expect pay(edit keeper, "cy", 100) == 0
-  refund(edit keeper, 0)
-  expect printed_by(() => settle(edit keeper, 0, 40)) == ""
-
-  files = copy Fs.files
-  expect refund(edit keeper, 7) fails io.Error { .. }
-  expect settle(edit keeper, 7, 40) fails io.Error { .. }
-  expect Fs.files == files
-  expect room(start(), "cy") == (500, 1200)
-}
-
 test "a settled payment's receipt can only be deleted along with its settlement" {
   for _ in 0..2 { _ = printed_by_a_run() }
   io.remove("paid/2")
@@ -239,16 +240,142 @@ test "a settled payment's receipt can only be deleted along with its settlement"
   expect room(start(), "cy") == (380, 780)
 }
 
-type Gate { keeper: Keeper<Cap> }
+// Failed writes.
 
-fn Gate.lower(edit self, receipt: Receipt<Cap>, dollars: Weight) -> Weight {
-  @keeper.lower(receipt, dollars)
+test "a refund that can't be stored frees nothing, and a retry does it all" {
+  var keeper = start()
+  expect pay(edit keeper, "ann", 500) == 0
+  io.rename("refunded", "elsewhere")
+  expect refund(edit keeper, 0) fails io.Error { .. }
+  expect room(keeper, "ann") == (0, 700)
+  expect pay(edit keeper, "ann", 460) is none
+
+  io.rename("elsewhere", "refunded")
+  expect printed_by(() => refund(edit keeper, 0)) == ["$500 may be spent again"]
+  expect printed_by(() => { _ = pay(edit keeper, "ann", 460) }) == ["charging ann $460"]
+  expect room(keeper, "ann") == (40, 740) and room(start(), "ann") == (40, 740)
 }
 
-shared port SharedGate = Gate { lower }
+test "a settlement that can't be stored frees nothing, and a retry does it all" {
+  var keeper = start()
+  expect pay(edit keeper, "ann", 500) == 0
+  io.rename("lowered", "elsewhere")
+  expect settle(edit keeper, 0, 40) fails io.Error { .. }
+  expect room(keeper, "ann") == (0, 700)
 
-type Sale = Int where 0 <= it <= 120
-type Sales = List<Sale> where it.size <= 4
+  io.rename("elsewhere", "lowered")
+  expect printed_by(() => settle(edit keeper, 0, 40)) == ["$460 may be spent again"]
+  expect room(keeper, "ann") == (460, 1160) and room(start(), "ann") == (460, 1160)
+}
+
+test "a payment that can't be stored uses no room, and a retry is charged once" {
+  var keeper = start()
+  io.rename("paid", "elsewhere")
+  expect printed_by(() => { expect pay(edit keeper, "ann", 300) fails io.Error { .. } }).is_empty()
+  expect room(keeper, "ann") == (500, 1200)
+
+  io.rename("elsewhere", "paid")
+  expect printed_by(() => { _ = pay(edit keeper, "ann", 300) }) == ["charging ann $300"]
+  expect room(keeper, "ann") == (200, 900) and room(start(), "ann") == (200, 900)
+  io.save("save", keeper.save())
+  expect room(start(), "ann") == (200, 900)
+}
+
+test "wherever a step fails, the room stays as it was, and a retry does the whole job" {
+  var keeper = start()
+  expect pay(edit keeper, "cy", 100) == 0
+  step = each(Step.all)
+  output = printed_by(() => {
+    if step.fails_on_a_bad_disk(edit keeper) {
+      expect room(keeper, "cy") == room_after(100)
+      step.run(edit keeper)
+    }
+  })
+
+  expect output.join("\n") == step.output and room(keeper, "cy") == room_after(step.spent)
+
+  // A failed payment's receipt may have landed, and then it counts beside the retry's.
+  Disk.restart(each(0..seeds_per_failed_step))
+  landed = if ids_in("paid").size == 3 { 50 } else { 0 }
+  expect room(start(), "cy") == room_after(step.spent + landed)
+}
+
+// Crashes and power cuts.
+
+test "crashes never let Ann be charged twice in an hour" {
+  output = printed_by(() => {
+    // A clock that jumps looks just like an hour passing, after which she may pay again.
+    simulate(except: [:clock_jump], () => sim.with_crashes(() => { _ = main() }))
+    Disk.restart(Sim.below(seeds_per_crash))
+    expect main() == 0
+  })
+
+  expect output.count(line => line.contains("charging ann")) <= 1
+}
+
+// Main is too long for that test to try every fault, so the next two try them on its parts.
+test "crashes while paying and saving never let Ann be charged twice" {
+  output = printed_by(() => {
+    simulate(except: [:clock_jump], () => sim.with_crashes(() => {
+      pay_and_save() catch _ {}
+    }))
+
+    Disk.restart(Sim.below(seeds_per_crash))
+    pay_and_save()
+  })
+
+  expect output.count(line => line.contains("charging ann")) <= 1
+}
+
+test "crashes never let a refund or a settlement be given twice" {
+  var keeper = start()
+  is_refund = each(false, true)
+  expect pay(edit keeper, "cy", 100) == 0
+  output = printed_by(() => {
+    simulate(() => sim.with_crashes(() => {
+      give_back(is_refund) catch _ {}
+    }))
+
+    Disk.restart(Sim.below(seeds_per_crash))
+    give_back(is_refund)
+  })
+
+  expect output.count(line => line.contains("may be spent again")) <= 1
+}
+
+test "a first start makes no more changes than the next test cuts it off at" {
+  _ = start()
+  expect Fs.changes_tried <= first_start_changes
+}
+
+// The second start finds whatever the first hadn't synced, which the power cut can still take away.
+test "a first start can be cut off anywhere, and the next lose power, and a third still works" {
+  Fs.failing_changes = [each(0..first_start_changes)]
+  _ = start() catch _ {}
+  Fs.failing_changes = []
+  Disk.power_loss_after = each(0..first_start_changes)
+  _ = start() catch _ {}
+  Disk.restart(each(0..seeds_per_first_start))
+  expect room(start(), "ann") == (500, 1200)
+}
+
+test "a power cut can't undo a failed write once a restart has gone by it" {
+  var keeper = start()
+  expect pay(edit keeper, "cy", 100) == 0
+  _ = each(Step.all).fails_on_a_bad_disk(edit keeper)
+  offered = room(start(), "cy")
+  Disk.restart(seed_that_loses_all)
+  expect room(start(), "cy") == offered
+}
+
+// Races. runs.tests has those between whole processes.
+
+test "two runs that start together charge Ann once between them" {
+  output = printed_by(() => { expect tasks.map_index(2, _ => main()) == [0, 0] })
+  expect output.count(line => line.contains("charging ann")) == 1
+  expect io.list_names("paid") == ["0", "1", "2", "3", "4"]
+  expect room(start(), "ann") == (200, 820) and room(start(), "cy") == (420, 820)
+}
 
 test "however tasks race to settle a hold, it gives back just its weight in all" (sales: Sales) {
   var keeper = start()
@@ -263,102 +390,4 @@ test "however tasks race to settle a hold, it gives back just its weight in all"
     var restarted = start()
     expect given_back.sum() + restarted.lower(hold, 0) == 100
   }
-}
-
-test "a refund that can't be stored frees nothing, and a retry does it all" {
-  var keeper = start()
-  expect pay(edit keeper, "ann", 500) == 0
-  io.rename("refunded", "elsewhere")
-  expect refund(edit keeper, 0) fails io.Error { .. }
-  expect room(keeper, "ann") == (0, 700)
-  expect pay(edit keeper, "ann", 460) is none
-
-  io.rename("elsewhere", "refunded")
-  expect printed_by(() => refund(edit keeper, 0)) == "$500 may be spent again"
-  expect printed_by(() => { _ = pay(edit keeper, "ann", 460) }) == "charging ann $460"
-  expect room(keeper, "ann") == (40, 740) and room(start(), "ann") == (40, 740)
-}
-
-test "a settlement that can't be stored frees nothing, and a retry does it all" {
-  var keeper = start()
-  expect pay(edit keeper, "ann", 500) == 0
-  io.rename("lowered", "elsewhere")
-  expect settle(edit keeper, 0, 40) fails io.Error { .. }
-  expect room(keeper, "ann") == (0, 700)
-
-  io.rename("elsewhere", "lowered")
-  expect printed_by(() => settle(edit keeper, 0, 40)) == "$460 may be spent again"
-  expect room(keeper, "ann") == (460, 1160) and room(start(), "ann") == (460, 1160)
-}
-
-test "a payment that can't be stored uses no room, and a retry is charged once" {
-  var keeper = start()
-  io.rename("paid", "elsewhere")
-  expect pay(edit keeper, "ann", 300) fails io.Error { .. }
-  expect Console.print never called
-  expect room(keeper, "ann") == (500, 1200)
-
-  io.rename("elsewhere", "paid")
-  expect printed_by(() => { _ = pay(edit keeper, "ann", 300) }) == "charging ann $300"
-  expect room(keeper, "ann") == (200, 900) and room(start(), "ann") == (200, 900)
-  io.save("save", keeper.save())
-  expect room(start(), "ann") == (200, 900)
-}
-
-// What each step prints once Cy has paid $100, and how much he has then spent.
-table Step   | output: Str               | spent: Int {
-  payment    | "charging cy $50"         | 150
-  refund     | "$100 may be spent again" | 0
-  settlement | "$60 may be spent again"  | 40
-  save       | ""                        | 100
-}
-
-fn Step.run(self, edit keeper: Keeper<Cap>) {
-  match self {
-    :payment => _ = pay(edit keeper, "cy", 50)
-    :refund => refund(edit keeper, 0)
-    :settlement => settle(edit keeper, 0, 40)
-    :save => io.save("save", keeper.save())
-  }
-}
-
-// Fails each of the step's file operations in turn, and returns whether the step failed.
-fn Step.fails_on_a_bad_disk(self, edit keeper: Keeper<Cap>) -> Bool {
-  operation = each(0..=60)
-  Fs.failing_calls = [operation]
-  var has_failed = false
-  @run(edit keeper) catch _ { has_failed = true }
-  if operation == 60 { expect not Fs.failing_calls.is_empty() }  // So none was left out.
-  Fs.failing_calls = []
-  has_failed
-}
-
-fn room_after(spent: Int) -> (Int, Int) { (500 - spent, 1200 - spent) }
-
-test "wherever a step fails, the room stays as it was, and a retry does the whole job" {
-  var keeper = start()
-  expect pay(edit keeper, "cy", 100) == 0
-  step = each(Step.all)
-  output = printed_by(() => {
-    if step.fails_on_a_bad_disk(edit keeper) {
-      expect room(keeper, "cy") == room_after(100)
-      step.run(edit keeper)
-    }
-  })
-
-  expect output == step.output and room(keeper, "cy") == room_after(step.spent)
-
-  // A failed payment's receipt may have landed, and then it counts beside the retry's.
-  Disk.restart(each(0..4))
-  landed = if ids_in("paid").size == 3 { 50 } else { 0 }
-  expect room(start(), "cy") == room_after(step.spent + landed)
-}
-
-test "a power cut can't undo a failed write once a restart has gone by it" {
-  var keeper = start()
-  expect pay(edit keeper, "cy", 100) == 0
-  _ = each(Step.all).fails_on_a_bad_disk(edit keeper)
-  offered = room(start(), "cy")
-  Disk.restart(0)
-  expect room(start(), "cy") == offered
 }

@@ -4,6 +4,9 @@ import sim
 import server/scenarios { check_concurrent, run_command, start_command }
 import ./main as example
 
+// By this file operation, a run has taken its lock and hasn't finished.
+const operation_after_locking = 20
+
 fn on_a_machine(scene: fn()) { scenarios.run(() => example.main(), autostart: false, scene) }
 
 test "wherever two runs overlap, they act as if they had taken turns" with scenarios {
@@ -18,7 +21,7 @@ test "a run waits for another as long as that lives, and goes on once it's kille
   on_a_machine(() => {
     first = start_command("")
     (_, exit_code) = sim.pause_at_file_operation(
-      20,
+      operation_after_locking,
       1h,
       () => first.wait_for_exit(1h),
       _ => {
