@@ -302,10 +302,20 @@ test "wherever a step fails, the room stays as it was, and a retry does the whol
 
 // Crashes and power cuts.
 
+// Main has too many faults for one simulation to try. So besides the mix of all kinds, it gets a
+// few kinds at a time, and each of those groups is small enough to be tried in full.
 test "crashes never let Ann be charged twice in an hour" {
+  kinds: List<sim.FaultKind> = each(
+    sim.FaultKind.all,
+    [:crash],
+    [:error],
+    [:slow],
+    [:lost_request, :lost_reply, :late_request, :outage],
+  )
+
   output = printed_by(() => {
     // A clock that jumps looks just like an hour passing, after which she may pay again.
-    simulate(except: [:clock_jump], () => sim.with_crashes(() => { _ = main() }))
+    simulate(only: kinds, except: [:clock_jump], () => sim.with_crashes(() => { _ = main() }))
     Disk.restart(Sim.below(seeds_per_crash))
     expect main() == 0
   })
@@ -313,7 +323,7 @@ test "crashes never let Ann be charged twice in an hour" {
   expect output.count(line => line.contains("charging ann")) <= 1
 }
 
-// Main is too long for that test to try every fault, so the next two try them on its parts.
+// Main's parts are short enough for the next two tests to try every fault in one mix.
 test "crashes while paying and saving never let Ann be charged twice" {
   output = printed_by(() => {
     simulate(except: [:clock_jump], () => sim.with_crashes(() => {
