@@ -8,7 +8,7 @@ pub module
 // A server may call a keeper from a shared edit, where a panic would end the whole process.
 must only panic explicitly
 
-part restart, stored, proofs/quotas
+part restart, stored, proofs/quotas, proofs/restart
 
 import bytes { Anywhere, Bytes }
 import ./charge_log { Charge, can_follow, has_at_least, held, live, lowered, with_weight }

@@ -19,7 +19,7 @@ Conflict is Shown {
   }
 }
 
-// A call of `lower` that gave some weight back, for a restore to make again.
+// A call of `lower`, for a restore to make again. It's harmless to list one that gave nothing back.
 pub data Lowering<K: Key + Copy + Owned> { receipt: Receipt<K>, final_weight: Weight }
 
 // An admission and what it counts for now, which is less than its receipt says if it was lowered.

@@ -1,4 +1,4 @@
-// Lemmas about a keeper's backlog.
+// Lemmas that a keeper's own claims still hold once its clock or its logs have changed.
 
 part of quotas
 
@@ -77,62 +77,4 @@ proof fn lowering_keeps_agreement<K: Key + Copy + Owned>(
 // What would count against a key if the keeper had these logs.
 spec fn Keeper.counting_in(self, logs: KeyLogs<K>, key: K) -> [Charge<K>] {
   live(stored(logs.by_key, key), @cutoff(key))
-}
-
-proof fn one_for_each_id<K: Key + Copy + Owned>(charges: [Charge<K>]) {
-  require charges.sorted((a, b) => a.id < b.id)
-
-  spec kept = charges.deduped_by(charge => charge.id)
-  claim every charge in kept { charges.has(charge) }
-  claim every charge in charges {
-    any each in kept { each.id == charge.id }
-  }
-
-  claim every j in 0..kept.size {
-    every i in 0..j { kept[i].id < kept[j].id }
-  }
-
-  if charges.size > 0 { one_for_each_id(charges[..charges.size - 1]) }
-}
-
-// Once the receipts are sorted, any conflict shows as two that are out of order.
-proof fn order_shows_conflicts<K: Key + Copy + Owned>(
-  listed: [Admission<K>],
-  selected: [Admission<K>],
-  next_id: Int,
-  clock: Moment,
-) {
-  require are_in_full(listed), is_selection(selected, listed, next_id)
-  claim are_in_order(receipts_in(selected), next_id, clock)
-    == can_follow_on(receipts_in(listed), next_id, clock)
-
-  prove are_in_full(selected)
-  prove every i in 1..selected.size { selected[i - 1].receipt != selected[i].receipt }
-  prove every receipt in receipts_in(selected) {
-    receipts_in(listed).has(receipt) and receipt.id >= next_id
-  }
-
-  prove every receipt in receipts_in(listed) {
-    receipt.id < next_id or receipts_in(selected).has(receipt)
-  }
-
-  prove receipts_in(selected).sorted((a, b) => a.id < b.id)
-  prove every i in 1..selected.size { receipts_in(selected)[i - 1] != receipts_in(selected)[i] }
-}
-
-internal proof fn lowering_caps<K: Key + Copy + Owned>(
-  before: Keeper<K>,
-  after: Keeper<K>,
-  receipt: Receipt<K>,
-  weight: Weight,
-) {
-  require every key: K {
-    after.charges(key) == lowered(before.charges(key), receipt.charge(), weight)
-  }
-
-  claim every key: K, charge: Charge<K> {
-    after.counts_at_least(key, charge)
-      == (before.counts_at_least(key, charge)
-        and not (receipt.charge() == charge.as_admitted() and weight < charge.weight))
-  }
 }

@@ -72,7 +72,7 @@ test "another keeper's receipt for very many keys is quick to refuse" {
 
 type Request { keys: List<Text>, weight: Weight = 1, now: Moment = at(0s) }
 
-test "any receipt is settled in time that follows its keys, whichever keeper made it" {
+test "any receipt is refunded in time that follows its keys, whichever keeper made it" {
   distinct_count = each(1, 2 * count)
   request = Request { keys: List.filled_by(2 * count, n => "{n % distinct_count}") }
   var offered = copy request
