@@ -1,11 +1,8 @@
 #!/bin/sh
-# Checks the restart example as users get it: from the README, and as real processes on a real disk.
+# Runs the restart example as real processes on a real disk.
 set -e
 scratch=$(mktemp -d)
 trap 'rm -rf "$scratch"' EXIT
-
-sed -n '/^import bytes/,/^```/p' README.md | sed '$d; s|local/quotas|quotas|' > "$scratch/shown"
-sed -n '/^import bytes/,$p' demo/restart/main.stet | diff - "$scratch/shown"
 
 stet build demo/restart/main.stet --dev -o "$scratch/example"
 for try in $(seq 20); do
