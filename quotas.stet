@@ -261,12 +261,6 @@ pub fn Keeper.earliest_fit(self, keys: [K], weight: Weight, now: Moment) -> Mome
     }
 
     limit = @limit_of(key)
-    prove every time: Moment {
-      if time >= start {
-        @used(key, time) == held(stored(@logs.by_key, key), limit.cutoff(time)) >= 0
-      }
-    }
-
     if weight > limit.capacity { return none }
     if @logs.by_key.get(key) is some(log) {
       window = limit.window.micros()

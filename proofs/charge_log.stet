@@ -91,10 +91,6 @@ pub proof fn can_still_follow<K: Key + Copy + Owned>(
   require can_follow(before, next), before.has(next), next.at > cutoff, is_in_order(after)
   require adds_nothing(before, after), live(after, cutoff) == live(before, cutoff)
   claim can_follow(after, next)
-
-  live_members(before, cutoff)
-  live_members(after, cutoff)
-  prove after.has(next)
 }
 
 pub proof fn with_weight_twice<K: Key + Copy + Owned>(

@@ -260,12 +260,6 @@ proof fn restoring_makes_whole(snapshot: Snapshot<Text>, stored: Journal, keeper
         and keeper.is_in_window(other, charge) {
       keeper.charges(other).has(charge)
     }
-  } by {
-    prove admits_at_least(snapshot.admissions, other, charge)
-      == admits_at_least(snapshot.admissions, key, charge)
-    prove lists(stored.refunded, other, charge.as_admitted())
-      == lists(stored.refunded, key, charge.as_admitted())
-    prove keeper.counts_at_least(other, charge)
   }
 }
 

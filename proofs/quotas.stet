@@ -24,12 +24,6 @@ proof fn adding_keeps_agreement<K: Key + Copy + Owned>(
   claim every key: K, other_key: K {
     agree_by_id(before.counting_in(after, key), before.counting_in(after, other_key))
   }
-
-  prove every key: K {
-    every each in before.counting_in(after, key) {
-      each == charge or (each.id < charge.id and before.charges(key).has(each))
-    }
-  }
 }
 
 // Each key's copy of the charge changes alike, so those with the same id still agree.
@@ -54,7 +48,6 @@ proof fn lowering_keeps_agreement<K: Key + Copy + Owned>(
     agree_by_id(before.counting_in(after, key), before.counting_in(after, other_key))
   }
 
-  prove every key: K { keys.has(key) or not before.charges(key).has(charge) }
   prove every key: K {
     before.counting_in(after, key) == with_weight(before.charges(key), charge, weight)
       and before.counting_in(after, key)

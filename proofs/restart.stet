@@ -30,17 +30,6 @@ proof fn order_shows_conflicts<K: Key + Copy + Owned>(
     == can_follow_on(receipts_in(listed), next_id, clock)
 
   prove are_in_full(selected)
-  prove every i in 1..selected.size { selected[i - 1].receipt != selected[i].receipt }
-  prove every receipt in receipts_in(selected) {
-    receipts_in(listed).has(receipt) and receipt.id >= next_id
-  }
-
-  prove every receipt in receipts_in(listed) {
-    receipt.id < next_id or receipts_in(selected).has(receipt)
-  }
-
-  prove receipts_in(selected).sorted((a, b) => a.id < b.id)
-  prove every i in 1..selected.size { receipts_in(selected)[i - 1] != receipts_in(selected)[i] }
 }
 
 // What a lowering does, in the terms that a restore's claims use.
