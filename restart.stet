@@ -45,7 +45,7 @@ const number_limit = 1 << 62
 pub fn Receipt.to_bytes<K: Key + Copy + Owned + Bytes<Anywhere>>(self) -> List<u8> {
   claim envelope.is_intact(:receipt, result)
 
-  envelope.wrap(:receipt, bytes.encode(pack([Admission.in_full(self)])))
+  envelope.wrap(:receipt, bytes.encode(pack<K>([@entry()], [@keys])))
 }
 
 // Reads what `to_bytes` wrote. It notices accidents and not forgeries, so never read a receipt that

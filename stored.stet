@@ -21,14 +21,13 @@ PackedSnapshot is Bytes { is_saved = true }
 PackedWeights is Bytes { is_saved = true }
 KeyLists<K: Key + Copy + Owned + Bytes<For>> is Bytes { is_saved = true }
 
-// Packs the admissions' receipts, which don't say whether they've been lowered.
-fn pack<K: Key + Copy + Owned + Bytes<Anywhere>>(admissions: [Admission<K>]) -> PackedReceipts {
-  PackedReceipts {
-    entries: admissions.map(each => {
-      PackedEntry { id: each.receipt.id, weight: each.receipt.weight, at: each.receipt.at }
-    }),
-    keys: bytes.encode(KeyLists<K>(admissions.map(each => each.receipt.keys))),
-  }
+fn Receipt.entry(self) -> PackedEntry { PackedEntry { id: @id, weight: @weight, at: @at } }
+
+fn pack<K: Key + Copy + Owned + Bytes<Anywhere>>(
+  take entries: List<PackedEntry>,
+  take key_lists: List<List<K>>,
+) -> PackedReceipts {
+  PackedReceipts { entries, keys: bytes.encode(KeyLists<K>(key_lists)) }
 }
 
 // If there are no weights, each admission counts for what its receipt says.
@@ -50,8 +49,9 @@ fn unpack<K: Key + Copy + Owned + Bytes<Anywhere>>(
 }
 
 fn Snapshot.to_bytes<K: Key + Copy + Owned + Bytes<Anywhere>>(self) -> List<u8> {
-  packed = PackedSnapshot { clock: @clock, next_id: @next_id, admissions: pack(@admissions) }
-  var contents = bytes.encode(packed)
+  admissions =
+    pack(@admissions.map(each => each.receipt.entry()), @admissions.map(each => each.receipt.keys))
+  var contents = bytes.encode(PackedSnapshot { clock: @clock, next_id: @next_id, admissions })
   if @admissions.any(each => each.weight != each.receipt.weight) {
     bytes.encode_to(PackedWeights { weights: @admissions.map(each => each.weight) }, edit contents)
   }

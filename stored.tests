@@ -8,7 +8,8 @@ fn receipt_numbered(id: Int) -> Receipt<Int> {
 }
 
 fn packed_copies(count: Size) -> PackedReceipts {
-  pack(List.filled(count, Admission.in_full(receipt_numbered(0))))
+  receipt = receipt_numbered(0)
+  pack(List.filled(count, receipt.entry()), List.filled(count, receipt.keys))
 }
 
 test "a receipt with a number that no keeper could reach is damaged" {
@@ -85,7 +86,8 @@ test "a save whose numbers or times are out of order is damaged" {
 
 // Restores a save that has one admission of 3, and these weights.
 fn restore_lowered(weights: [Weight]) -> Keeper<Int> {
-  admissions = pack([Admission.in_full(Receipt { ..receipt_numbered(0), weight: 3 })])
+  receipt = Receipt { ..receipt_numbered(0), weight: 3 }
+  admissions = pack<Int>([receipt.entry()], [receipt.keys])
   var contents = bytes.encode(PackedSnapshot { clock: at(0s), next_id: 1, admissions })
   bytes.encode_to(PackedWeights { weights }, edit contents)
   Keeper.restore(envelope.wrap(:save, contents), limit_of, [], [])
